@@ -1,0 +1,135 @@
+// One peer's pointers. At level n, a peer is in the list of those whose first n bits are the same
+// as its own, so level 0 has everyone, and each level above it has about half of the one below.
+
+// A peer draws new bits each time it starts, so they also tell it from an earlier run of its name.
+pub data Identity { name: Text, bits: u64 }
+
+// Every message carries a few of these, so they're shared and not copied.
+pub type Contact = Frozen<Identity>
+
+pub fn contact(name: Str, bits: u64) -> Contact { Frozen.of(Identity { name, bits }) }
+
+// The highest level at which two peers are in the same list.
+pub fn shared_level(a: Contact, b: Contact) -> Int { (a.bits ^ b.bits).leading_zeros() }
+
+pub type Side = left | right
+
+// Whether `a` comes before `b`, for someone who walks toward this side.
+pub fn Side.meets_first(self, a: Str, b: Str) -> Bool {
+  match self {
+    :left => b < a
+    :right => a < b
+  }
+}
+
+pub data Link { to: Contact, top_level: Int, heard_at: Int }
+
+// Each side holds a neighbor once, however many levels it serves, and the pointer at a level is the
+// nearest link that reaches that level. So when a link is dropped, the next one stands in for it.
+pub type Links {
+  pub readonly owner: Contact,
+  pub readonly left: List<Link> = [],
+  pub readonly right: List<Link> = [],
+}
+  claim every link in @left { link.to.name < @owner.name }
+  claim every link in @right { link.to.name > @owner.name }
+  claim is_staircase(@left, :left) and is_staircase(@right, :right)
+
+// Each link is farther away than those before it, and reaches a higher level.
+spec fn is_staircase(links: [Link], side: Side) -> Bool {
+  every far in 0..links.size {
+    every near in 0..far {
+      side.meets_first(links[near].to.name, links[far].to.name)
+        and links[near].top_level < links[far].top_level
+    }
+  }
+}
+
+pub fn Links.new(owner: Contact) -> Links { Links { owner } }
+
+// Returns the links on one side, nearest first.
+pub fn Links.on(self, side: Side) -> [Link] {
+  match side {
+    :left => @left[..]
+    :right => @right[..]
+  }
+}
+
+pub fn Links.side_of(self, name: Str) -> Side {
+  if name < @owner.name { :left } else { :right }
+}
+
+pub fn Links.pointer(self, side: Side, level: Int) -> Contact? {
+  claim if side is :left and result is some(peer) { peer.name < @owner.name }
+  claim if side is :right and result is some(peer) { peer.name > @owner.name }
+  claim (result is none) == @on(side).all(link => link.top_level < level)
+
+  // It skips no neighbor that's in this level's list.
+  claim if result is some(peer) {
+    every link in @on(side) {
+      if link.top_level >= level { not side.meets_first(link.to.name, peer.name) }
+    }
+  }
+
+  link = try @on(side).first_where(link => link.top_level >= level)
+  link.to
+}
+
+pub fn Links.has(self, peer: Contact) -> Bool {
+  @on(@side_of(peer.name)).any(link => link.to == peer)
+}
+
+// Whether this peer would fill or shorten a pointer at some level.
+pub fn Links.wants(self, peer: Contact) -> Bool {
+  if peer.name == @owner.name { return false }
+  side = @side_of(peer.name)
+  level = shared_level(@owner, peer)
+  link = @on(side).first_where(link => link.top_level >= level) else return true
+  side.meets_first(peer.name, link.to.name)
+}
+
+// Notes that a peer is alive, and points to it at each level where it's the nearest known.
+pub fn Links.hear_from(edit self, peer: Contact, now: Int) {
+  claim identical(@owner, old @owner)
+
+  link = Link { to: peer, top_level: shared_level(@owner, peer), heard_at: now }
+  if peer.name < @owner.name { splice(edit @left, :left, link) }
+  if peer.name > @owner.name { splice(edit @right, :right, link) }
+}
+
+fn splice(edit links: List<Link>, side: Side, new: Link) {
+  proved require is_staircase(links, side)
+  claim is_staircase(links, side)
+  claim every link in links { identical(link, new) or (old links).has(link) }
+
+  links.retain(link => link.to.name != new.to.name)
+  if links.any(link => hides(link, new, side)) { return }
+  links.retain(link => not hides(new, link, side))
+  at = links.find_where(link => link.top_level > new.top_level) else links.size
+  prove is_staircase(links, side)
+  prove every link in links {
+    link.to.name != new.to.name and not hides(link, new, side) and not hides(new, link, side)
+  }
+
+  prove every i in 0..at {
+    links[i].top_level < new.top_level and side.meets_first(links[i].to.name, new.to.name)
+  }
+
+  prove every i in at..links.size {
+    links[i].top_level > new.top_level and side.meets_first(new.to.name, links[i].to.name)
+  }
+
+  links.insert(at, new)
+}
+
+// Whether `near` takes the place of `far` at all of its levels.
+fn hides(near: Link, far: Link, side: Side) -> Bool {
+  near.top_level >= far.top_level and side.meets_first(near.to.name, far.to.name)
+}
+
+pub fn Links.drop_silent_since(edit self, time: Int) {
+  claim identical(@owner, old @owner)
+
+  @left.retain(link => link.heard_at > time)
+  @right.retain(link => link.heard_at > time)
+}
