@@ -1,5 +1,6 @@
 // One peer's pointers. At level n, a peer is in the list of those whose first n bits are the same
 // as its own, so level 0 has everyone, and each level above it has about half of the one below.
+import ./spans { Span }
 
 // A peer draws new bits each time it starts, so they also tell it from an earlier run of its name.
 pub data Identity { name: Text, bits: u64 }
@@ -132,4 +133,72 @@ pub fn Links.drop_silent_since(edit self, time: Int) {
 
   @left.retain(link => link.heard_at > time)
   @right.retain(link => link.heard_at > time)
+}
+
+// Returns the owner and its neighbors, from the largest name to the smallest.
+pub fn Links.contacts(self) -> List<Contact> {
+  claim result.size >= 1
+
+  var contacts = List<Contact>()
+  for link in reverse @right { contacts.push(link.to) }
+  contacts.push(@owner)
+  for link in @left { contacts.push(link.to) }
+  contacts
+}
+
+// The names that lead to the owner: from its own up to its right neighbor's. The first peer of all
+// also has the names below its own.
+pub fn Links.cell(self) -> Span {
+  claim result.has(@owner.name)
+  claim every link in @left { not result.has(link.to.name) }
+  claim every link in @right { not result.has(link.to.name) }
+
+  Span {
+    from: if @left.is_empty() { :start } else { :before(@owner.name) },
+    to: if @right.first() is some(link) { :before(link.to.name) } else { :end },
+  }
+}
+
+pub data Branch { to: Contact, span: Span }
+
+// Shares a span out among the owner and its neighbors. Each gets the names from its own up to the
+// next one's, and the leftmost also gets all that are below it. So a branch goes left only until it
+// has passed its span's start, and from then on only right, and no message can go round in a loop.
+pub fn Links.divide(self, span: Span) -> List<Branch> {
+  // Each name in the span goes down exactly one branch, and no other name goes down any.
+  claim every name: Text {
+    result.count(branch => branch.span.has(name)) == if span.has(name) { 1 } else { 0 }
+  }
+
+  contacts = @contacts()
+  var branches = List<Branch>(), rest = span
+  for to in contacts[..contacts.size - 1] {
+    invariant every name: Text {
+      branches.count(branch => branch.span.has(name)) + (if rest.has(name) { 1 } else { 0 })
+        == if span.has(name) { 1 } else { 0 }
+    }
+
+    part = rest.part_above(:before(to.name))
+    if part.is_empty() { continue }
+    branches.push(Branch { to, span: part })
+    rest = rest.part_below(:before(to.name))
+  }
+
+  if not rest.is_empty() {
+    branches.push(Branch { to: contacts[contacts.size - 1], span: rest })
+  }
+
+  branches
+}
+
+// The next stop on the way to the peer whose cell has this name. It's the owner once it's there.
+pub fn Links.next_hop(self, name: Str) -> Contact {
+  contacts = @contacts()
+  contacts.first_where(peer => peer.name <= name) else contacts[contacts.size - 1]
+}
+
+// The same, as if no peer had this name. It's none if there's nobody else.
+pub fn Links.next_hop_avoiding(self, name: Str) -> Contact? {
+  contacts = @contacts()
+  contacts.first_where(peer => peer.name < name) else contacts.last_where(peer => peer.name > name)
 }

@@ -52,3 +52,36 @@ test "each pointer is the nearest peer with the same first bits" (
     expect links.pointer(:right, level) == listed.filter(i => i > 6).min().map(i => peers[i])
   }
 }
+
+fn links_of_m() -> Links {
+  var links = Links.new(peer("m", 0b000))
+  for (name, bits) in [("c", u64(0b010)), ("k", 0b100), ("p", 0b100), ("x", 0b001)] {
+    links.hear_from(peer(name, bits), 0)
+  }
+
+  links
+}
+
+fn Links.branches(self, low: Str, high: Str) -> List<Text> {
+  @divide(Span.inclusive(low, high)).map(branch => "{branch.to.name} {branch.span.notation()}")
+}
+
+test "a span fans out through every shortcut inside it" {
+  links = links_of_m()
+  expect links.branches("a", "z") == ["x [x, z]", "p [p, x)", "m [m, p)", "k [k, m)", "c [a, k)"]
+  expect links.branches("q", "r") == ["p [q, r]"]
+  expect links.branches("p", "p") == ["p [p, p]"]
+  expect links.branches("a", "b") == ["c [a, b]"]
+}
+
+test "a peer's cell ends at its right neighbor" {
+  expect links_of_m().cell().notation() == "[m, p)"
+  expect Links.new(peer("m", 0)).cell() == Span.everything()
+}
+
+test "a name is routed to the nearest peer at or below it" {
+  links = links_of_m()
+  expect ["a", "k", "n", "z"].map(name => links.next_hop(name).name) == ["c", "k", "m", "x"]
+  expect ["c", "k", "m"].filter_map(name => links.next_hop_avoiding(name)?.name) == ["k", "c", "k"]
+  expect Links.new(peer("m", 0)).next_hop_avoiding("m") is none
+}
