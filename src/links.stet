@@ -80,6 +80,13 @@ pub fn Links.has(self, peer: Contact) -> Bool {
   @on(@side_of(peer.name)).any(link => link.to == peer)
 }
 
+// Whether no neighbor lies between the owner and this name.
+pub fn Links.is_next_door(self, name: Str) -> Bool {
+  side = @side_of(name)
+  nearest = @on(side).first() else return true
+  not side.meets_first(nearest.to.name, name)
+}
+
 // Whether this peer would fill or shorten a pointer at some level.
 pub fn Links.wants(self, peer: Contact) -> Bool {
   if peer.name == @owner.name { return false }

@@ -1,0 +1,28 @@
+// A plain model of a skip graph, and other helpers for the tests of whole networks.
+import ./network { Network }
+
+pub fn numbered(count: Int) -> List<Text> { List.filled_by(count, i => "p{i.zero_pad(3)}") }
+
+fn bits_of(network: Network, name: Str) -> u64 { network.peer(name).me().bits }
+
+// Builds each level's lists from the running peers' bits, and expects the pointers to follow them.
+pub fn expect_skip_graph(network: Network) {
+  var lists: List<List<Text>> = [network.names()]
+  for level in 0..=64 {
+    var above = List<List<Text>>()
+    for list in lists {
+      for at, name in list {
+        links = network.peer(name).links
+        expect links.pointer(:left, level)?.name == list.get(at - 1)
+        expect links.pointer(:right, level)?.name == list.get(at + 1)
+      }
+
+      if level == 64 or list.size < 2 { continue }
+      for bit in [u64(0), 1] {
+        above.push(list.filter(name => (bits_of(network, name) >> (63 - level)) & 1 == bit))
+      }
+    }
+
+    lists = above
+  }
+}

@@ -1,0 +1,27 @@
+// All that peers say to each other. Any message may be lost, late or out of order.
+import ./links { Contact }
+
+pub type Neighbors = Frozen<List<Contact>>
+
+pub type Message =
+  | seek(seeker: Contact)               // travels to the peer that the seeker belongs next to
+  | welcome(Neighbors)                  // that peer's reply
+  | hello(Neighbors)                    // a heartbeat, or a greeting to a possible neighbor
+  | hello_back(Neighbors)               // the reply to a hello from a peer that wasn't linked
+  | climb(seeker: Contact, level: Int)  // walks a level to find the seeker's neighbor above it
+
+// The entry is the one address that every peer knows from the start.
+pub type Address = entry | peer(Contact)
+
+pub data Outgoing { to: Address, message: Message }
+
+// What a peer wants done after it has handled an event.
+pub data Outbox { messages: List<Outgoing> = [] }
+
+pub fn Outbox.send(edit self, to: Contact, take message: Message) {
+  @messages.push(Outgoing { to: :peer(to), message })
+}
+
+pub fn Outbox.send_to_entry(edit self, take message: Message) {
+  @messages.push(Outgoing { to: :entry, message })
+}

@@ -1,0 +1,114 @@
+// The rules that each peer follows. A peer sees only its own state, its messages and the time.
+import ./links { Contact, Links, Side, shared_level }
+import ./messages { Message, Neighbors, Outbox }
+
+pub const ticks_per_beat = 20
+
+// Even a peer that sees nothing wrong checks its place this often, which joins split lists.
+const beats_per_checkup = 8
+
+// A peer is sure of its place once this many seeks in a row have found it there.
+const confirmations_needed = 10
+
+pub type Peer {
+  pub readonly links: Links,
+  beats: Int = 0,
+  confirmations: Int = 0,
+  have_links_changed: Bool = false,
+  greeted: Set<Text> = Set(),  // Many neighbors name the same peer, and one hello a beat is enough.
+}
+
+pub fn Peer.new(me: Contact) -> Peer { Peer { links: Links.new(me) } }
+
+pub fn Peer.me(self) -> read Contact { @links.owner }
+
+// Call this when the peer starts, and every `ticks_per_beat` after that.
+pub fn Peer.beat(edit self, edit outbox: Outbox) {
+  @beats += 1
+  @greeted.clear()
+
+  is_checkup = @beats % beats_per_checkup == 0
+  if is_checkup or @confirmations < confirmations_needed { outbox.send_to_entry(:seek(@me())) }
+
+  neighbors = @neighbors()
+  for side in Side.all {
+    for link in @links.on(side) {
+      outbox.send(link.to, :hello(neighbors))
+      if is_checkup or @have_links_changed { outbox.send(link.to, :climb(@me(), link.top_level)) }
+    }
+  }
+
+  @have_links_changed = false
+}
+
+pub fn Peer.receive(edit self, from: Contact, message: Message, now: Int, edit outbox: Outbox) {
+  match message {
+    :seek(seeker) => @on_seek(seeker, now, edit outbox)
+    :welcome(neighbors) => {
+      @meet(from, neighbors, now, edit outbox)
+      if @links.next_hop_avoiding(@me().name) == from { @confirmations += 1 }
+    }
+    :hello(neighbors) => {
+      // A linked peer gets heartbeats anyway. The reply goes before the sender displaces anyone, so
+      // that it learns of the neighbor that it has come in front of.
+      if not @links.has(from) { outbox.send(from, :hello_back(@neighbors())) }
+      @meet(from, neighbors, now, edit outbox)
+    }
+    :hello_back(neighbors) => @meet(from, neighbors, now, edit outbox)
+    :climb(seeker, level) => @on_climb(seeker, level, edit outbox)
+  }
+}
+
+fn Peer.neighbors(self) -> Neighbors { Frozen.of(@links.contacts()) }
+
+// A seek ignores pointers to the seeker, so that it ends at the peer that should be next to it,
+// even if a shortcut already leads to the seeker from a list that it's missing from.
+fn Peer.on_seek(edit self, seeker: Contact, now: Int, edit outbox: Outbox) {
+  next = @links.next_hop_avoiding(seeker.name) else {
+    @confirmations += 1  // This peer is the entry, and is alone.
+    return
+  }
+
+  if next == @me() {
+    outbox.send(seeker, :welcome(@neighbors()))
+    @hear_from(seeker, now)
+  } else {
+    outbox.send(next, :seek(seeker))
+  }
+}
+
+fn Peer.on_climb(edit self, seeker: Contact, level: Int, edit outbox: Outbox) {
+  if shared_level(@me(), seeker) > level {
+    if not @links.has(seeker) { @greet(seeker, edit outbox) }
+    return
+  }
+
+  onward: Side = if seeker.name < @me().name { :right } else { :left }
+  if @links.pointer(onward, level) is some(next) { outbox.send(next, :climb(seeker, level)) }
+}
+
+// A peer that's only been named by another is greeted, and isn't linked until it speaks for itself.
+// Otherwise neighbors would keep handing a dead peer back to each other.
+fn Peer.meet(edit self, from: Contact, neighbors: Neighbors, now: Int, edit outbox: Outbox) {
+  @hear_from(from, now)
+  for other in neighbors.value {
+    if not @links.wants(other) { continue }
+    if @links.is_next_door(other.name) { @confirmations = 0 }
+    @greet(other, edit outbox)
+  }
+}
+
+fn Peer.greet(edit self, other: Contact, edit outbox: Outbox) {
+  if @greeted.has(other.name) { return }
+  @greeted.add(other.name)
+  outbox.send(other, :hello(@neighbors()))
+}
+
+fn Peer.hear_from(edit self, other: Contact, now: Int) {
+  was_linked = @links.has(other)
+  @links.hear_from(other, now)
+  if was_linked or not @links.has(other) { return }
+
+  @have_links_changed = true
+  if @links.is_next_door(other.name) { @confirmations = 0 }
+}
