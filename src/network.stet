@@ -4,18 +4,27 @@ import ./links { Contact, contact }
 import ./messages { Address, Message, Outbox }
 import ./peer { Peer, ticks_per_beat }
 
-const usual_max_delay = 5
+pub type Percent = Int where 0 <= it <= 100
+pub type Delay = Int where 1 <= it <= 1_000_000_000
 
-data Host { peer: Peer, start_order: Int }
-data Packet { from: Contact, to: Address, message: Message }
+pub const usual_max_delay: Delay = 5
+
+// Messages only pass between hosts on the same island.
+const mainland = 0
+
+data Host { peer: Peer, start_order: Int, island: Int = mainland }
+data Packet { from: Contact, island: Int, to: Address, message: Message }
 type Event = beat(Contact) | arrival(Packet)
 
 pub type Network {
   pub readonly now: Int = 0,
+  pub loss: Percent = 0,
+  pub max_delay: Delay = usual_max_delay,
   rng: random.Rng,
   hosts: Map<Text, Host> = Map(),
   starts: Int = 0,
-  entry: Contact? = none,
+  islands: Int = 0,
+  pub readonly entry: Contact? = none,
   calendar: Map<Int, List<Event>> = Map(),
 }
 
@@ -26,10 +35,9 @@ pub fn Network.is_running(self, name: Str) -> Bool { @hosts.has(name) }
 // Returns the names of the running peers, in order.
 pub fn Network.names(self) -> List<Text> { @hosts.keys().sorted() }
 
-pub fn Network.peer(self, name: Str) -> read Peer {
-  host = @hosts.get(name) else panic("the peer is running")
-  host.peer
-}
+fn Network.host(self, name: Str) -> edit Host { @hosts.get(name) else panic("the peer is running") }
+
+pub fn Network.peer(self, name: Str) -> read Peer { @host(name).peer }
 
 pub fn Network.join(edit self, name: Str) { @join_with_bits(name, @rng.next()) }
 
@@ -39,8 +47,40 @@ pub fn Network.join_with_bits(edit self, name: Str, bits: u64) {
   me = contact(name, bits)
   @hosts[name] = Host { peer: Peer.new(me), start_order: @starts }
   @starts += 1
-  if @entry is none { @entry = me }
+  is_entry_reachable = @entry is some(entry) and @host(entry.name).island == mainland
+  if not is_entry_reachable { @entry = me }
   @schedule(1, :beat(me))
+}
+
+// The peer stops without a word, and loses all that it knew.
+pub fn Network.crash(edit self, name: Str) {
+  require @is_running(name)
+
+  _ = @hosts.swap_remove(name)
+  if @entry?.name == name { @choose_entry() }
+}
+
+// Cuts these peers off from all the others, though not from each other.
+pub fn Network.isolate(edit self, names: [Text]) {
+  @islands += 1
+  for name in names { @host(name).island = @islands }
+  @choose_entry()
+}
+
+pub fn Network.heal(edit self) {
+  for _, edit host in @hosts { host.island = mainland }
+  @choose_entry()
+}
+
+fn Network.choose_entry(edit self) {
+  var best: (Bool, Int)? = none
+  @entry = none
+  for _, host in @hosts {
+    rank = (host.island != mainland, host.start_order)
+    if best is some(best_rank) and best_rank < rank { continue }
+    best = rank
+    @entry = host.peer.me()
+  }
 }
 
 pub fn Network.wait(edit self, ticks: Int) {
@@ -61,8 +101,9 @@ fn Network.tick(edit self) {
 
 fn Network.beat(edit self, who: Contact, edit outbox: Outbox) {
   edit host = @hosts.get(who.name) else return
-  host.peer.beat(edit outbox)
-  @dispatch(who, edit outbox)
+  if host.peer.me() != who { return }  // This was the timer of a run that crashed.
+  host.peer.beat(@now, edit outbox)
+  @dispatch(who, host.island, edit outbox)
   @schedule(ticks_per_beat, :beat(who))
 }
 
@@ -73,16 +114,18 @@ fn Network.deliver(edit self, packet: Packet, edit outbox: Outbox) {
   }
 
   edit host = @hosts.get(to.name) else return
+  if host.island != packet.island { return }
   host.peer.receive(packet.from, packet.message, @now, edit outbox)
   me = host.peer.me()
-  @dispatch(me, edit outbox)
+  @dispatch(me, packet.island, edit outbox)
 }
 
 // Empties a peer's outbox onto the network.
-fn Network.dispatch(edit self, from: Contact, edit outbox: Outbox) {
+fn Network.dispatch(edit self, from: Contact, island: Int, edit outbox: Outbox) {
   while outbox.messages.pop() is some(outgoing) {
-    packet = Packet { from, to: outgoing.to, message: outgoing.message }
-    @schedule(@rng.between(1, usual_max_delay), :arrival(packet))
+    if @rng.below(100) < @loss { continue }
+    packet = Packet { from, island, to: outgoing.to, message: outgoing.message }
+    @schedule(@rng.between(1, @max_delay), :arrival(packet))
   }
 }
 

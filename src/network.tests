@@ -27,3 +27,59 @@ test "unlucky bits still give a skip graph" {
   network.wait(500)
   expect_skip_graph(network)
 }
+
+fn network_of(names: [Text], seed: Int) -> Network {
+  var network = Network.new(seed)
+  for name in names { network.join(name) }
+  network.wait(600)
+  network
+}
+
+test "the survivors mend every level, however many peers crash" {
+  var network = network_of(numbered(60), each(0..3))
+  keep_one_in = each(2, 7, 30)
+  for at, name in numbered(60) {
+    if at % keep_one_in != 1 { network.crash(name) }
+  }
+
+  network.wait(700)
+  expect_skip_graph(network)
+}
+
+test "a peer that starts again before anyone has missed it gets its place back" {
+  var network = network_of(numbered(20), 1)
+  name = each("p000", "p007", "p019")
+  network.crash(name)
+  network.join(name)
+  network.wait(500)
+  expect_skip_graph(network)
+}
+
+test "two interleaved lists become one again after a partition" {
+  var network = network_of(numbered(40), each(0..3))
+  network.isolate(List.filled_by(20, i => numbered(40)[2 * i]))
+  network.wait(800)
+  expect network.peer("p001").links.pointer(:right, 0)?.name == "p003"
+  network.heal()
+  network.wait(700)
+  expect_skip_graph(network)
+}
+
+test "the entry is the oldest peer that isn't cut off" {
+  var network = network_of(["c", "a", "b"], 1)
+  expect network.entry?.name == "c"
+  network.isolate(["c"])
+  expect network.entry?.name == "a"
+  network.crash("a")
+  expect network.entry?.name == "b"
+  network.heal()
+  expect network.entry?.name == "c"
+}
+
+test "peers join over a network that loses a fifth of their messages" {
+  var network = Network.new(each(0..3))
+  network.loss = 20
+  for name in numbered(40) { network.join(name) }
+  network.wait(1000)
+  expect_skip_graph(network)
+}

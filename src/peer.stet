@@ -4,8 +4,14 @@ import ./messages { Message, Neighbors, Outbox }
 
 pub const ticks_per_beat = 20
 
+// A neighbor that's silent for this long is taken to have failed.
+const silence_limit = 8 * ticks_per_beat
+
 // Even a peer that sees nothing wrong checks its place this often, which joins split lists.
 const beats_per_checkup = 8
+
+// After its links change, a peer climbs for several beats, since a climb may be lost or too early.
+const beats_of_climbing = 4
 
 // A peer is sure of its place once this many seeks in a row have found it there.
 const confirmations_needed = 10
@@ -14,7 +20,7 @@ pub type Peer {
   pub readonly links: Links,
   beats: Int = 0,
   confirmations: Int = 0,
-  have_links_changed: Bool = false,
+  changed_at_beat: Int = 0,
   greeted: Set<Text> = Set(),  // Many neighbors name the same peer, and one hello a beat is enough.
 }
 
@@ -23,22 +29,34 @@ pub fn Peer.new(me: Contact) -> Peer { Peer { links: Links.new(me) } }
 pub fn Peer.me(self) -> read Contact { @links.owner }
 
 // Call this when the peer starts, and every `ticks_per_beat` after that.
-pub fn Peer.beat(edit self, edit outbox: Outbox) {
+pub fn Peer.beat(edit self, now: Int, edit outbox: Outbox) {
   @beats += 1
   @greeted.clear()
+  @drop_silent_neighbors(now)
 
   is_checkup = @beats % beats_per_checkup == 0
   if is_checkup or @confirmations < confirmations_needed { outbox.send_to_entry(:seek(@me())) }
 
+  should_climb = is_checkup or @beats - @changed_at_beat <= beats_of_climbing
   neighbors = @neighbors()
   for side in Side.all {
     for link in @links.on(side) {
       outbox.send(link.to, :hello(neighbors))
-      if is_checkup or @have_links_changed { outbox.send(link.to, :climb(@me(), link.top_level)) }
+      if should_climb { outbox.send(link.to, :climb(@me(), link.top_level)) }
     }
   }
+}
 
-  @have_links_changed = false
+// The next shortcut stands in for a dropped neighbor, and its hellos lead back to the nearest peer.
+fn Peer.drop_silent_neighbors(edit self, now: Int) {
+  cutoff = now - silence_limit
+  for side in Side.all {
+    silent = @links.on(side).find_where(link => link.heard_at <= cutoff) else continue
+    @changed_at_beat = @beats
+    if silent == 0 { @confirmations = 0 }
+  }
+
+  @links.drop_silent_since(cutoff)
 }
 
 pub fn Peer.receive(edit self, from: Contact, message: Message, now: Int, edit outbox: Outbox) {
@@ -109,6 +127,6 @@ fn Peer.hear_from(edit self, other: Contact, now: Int) {
   @links.hear_from(other, now)
   if was_linked or not @links.has(other) { return }
 
-  @have_links_changed = true
+  @changed_at_beat = @beats
   if @links.is_next_door(other.name) { @confirmations = 0 }
 }
