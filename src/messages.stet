@@ -1,5 +1,6 @@
 // All that peers say to each other. Any message may be lost, late or out of order.
 import ./links { Contact }
+import ./spans { Span }
 
 pub type Neighbors = Frozen<List<Contact>>
 
@@ -9,6 +10,8 @@ pub type Message =
   | hello(Neighbors)                    // a heartbeat, or a greeting to a possible neighbor
   | hello_back(Neighbors)               // the reply to a hello from a peer that wasn't linked
   | climb(seeker: Contact, level: Int)  // walks a level to find the seeker's neighbor above it
+  | handover(to: Contact, Span)         // gives a newcomer its territory
+  | handover_received
 
 // The entry is the one address that every peer knows from the start.
 pub type Address = entry | peer(Contact)

@@ -45,7 +45,8 @@ pub fn Network.join_with_bits(edit self, name: Str, bits: u64) {
   require not @is_running(name)
 
   me = contact(name, bits)
-  @hosts[name] = Host { peer: Peer.new(me), start_order: @starts }
+  peer = if @hosts.is_empty() { Peer.founder(me) } else { Peer.newcomer(me) }
+  @hosts[name] = Host { peer, start_order: @starts }
   @starts += 1
   is_entry_reachable = @entry is some(entry) and @host(entry.name).island == mainland
   if not is_entry_reachable { @entry = me }

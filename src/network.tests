@@ -81,5 +81,49 @@ test "peers join over a network that loses a fifth of their messages" {
   network.loss = 20
   for name in numbered(40) { network.join(name) }
   network.wait(1000)
+  expect network.names().all(name => network.peer(name).is_in_place())
+
+  // A long climb can be lost any number of times, so the top levels are only due once that stops.
+  network.loss = 0
+  network.wait(300)
   expect_skip_graph(network)
+}
+
+fn Network.territories(self) -> List<Text> {
+  @names().map(name => @peer(name).territory.span.notation())
+}
+
+test "while nobody fails, no peer vouches for another's name" {
+  var network = Network.new(each(0..3))
+  network.loss = each(0, 20)
+  for name in numbered(20).reversed() { network.join(name) }
+  for _ in 0..400 {
+    network.wait(1)
+    names = network.names()
+    for at in 1..names.size {
+      (low, high) = (network.peer(names[at - 1]), network.peer(names[at]))
+      if low.has_joined() { expect not high.territory.span.has(names[at - 1]) }
+      if high.has_joined() { expect not low.territory.span.has(names[at]) }
+    }
+  }
+
+  expect network.names().all(name => network.peer(name).is_in_place())
+}
+
+test "a crashed peer's territory is nobody's until its neighbor is sure" {
+  var network = network_of(["m", "c", "x"], 1)
+  expect network.territories() == ["(*, m)", "[m, x)", "[x, *)"]
+  network.crash("m")
+  network.wait(300)
+  expect network.peer("c").links.pointer(:right, 0)?.name == "x"
+  expect network.territories() == ["(*, m)", "[x, *)"]
+  network.wait(200)
+  expect network.territories() == ["(*, x)", "[x, *)"]
+}
+
+test "peers that are cut off from the entry take nothing over" {
+  var network = network_of(["m", "c", "x"], 1)
+  network.isolate(["c", "x"])
+  network.wait(2000)
+  expect network.territories() == ["(*, m)", "(*, *)", "[x, *)"]
 }

@@ -1,6 +1,8 @@
 // The rules that each peer follows. A peer sees only its own state, its messages and the time.
 import ./links { Contact, Links, Side, shared_level }
 import ./messages { Message, Neighbors, Outbox }
+import ./spans { Span }
+import ./territory { Territory }
 
 pub const ticks_per_beat = 20
 
@@ -13,26 +15,45 @@ const beats_per_checkup = 8
 // After its links change, a peer climbs for several beats, since a climb may be lost or too early.
 const beats_of_climbing = 4
 
-// A peer is sure of its place once this many seeks in a row have found it there.
+// A peer is sure of its place once this many seeks in a row have found it there, and then takes
+// over any part of its cell that it doesn't hold. That takes longer than a checkup or the silence
+// limit, so a peer that it's skipping has time to turn up, and longer still on a lossy network.
 const confirmations_needed = 10
 
 pub type Peer {
   pub readonly links: Links,
+  pub readonly territory: Territory,
   beats: Int = 0,
   confirmations: Int = 0,
   changed_at_beat: Int = 0,
   greeted: Set<Text> = Set(),  // Many neighbors name the same peer, and one hello a beat is enough.
 }
+  claim @territory.span.has(@links.owner.name)
+  claim every link in @links.left { not @territory.span.has(link.to.name) }
+  claim every link in @links.right { not @territory.span.has(link.to.name) }
 
-pub fn Peer.new(me: Contact) -> Peer { Peer { links: Links.new(me) } }
+pub fn Peer.founder(me: Contact) -> Peer {
+  Peer { links: Links.new(me), territory: Territory.of(Span.everything()) }
+}
+
+pub fn Peer.newcomer(me: Contact) -> Peer {
+  Peer { links: Links.new(me), territory: Territory.of(Span.only(me.name)) }
+}
 
 pub fn Peer.me(self) -> read Contact { @links.owner }
+
+pub fn Peer.has_joined(self) -> Bool { @territory.span != Span.only(@me().name) }
+
+// Whether it can vouch for every name that its pointers would lead to it.
+pub fn Peer.is_in_place(self) -> Bool { @territory.span == @links.cell() }
 
 // Call this when the peer starts, and every `ticks_per_beat` after that.
 pub fn Peer.beat(edit self, now: Int, edit outbox: Outbox) {
   @beats += 1
   @greeted.clear()
   @drop_silent_neighbors(now)
+  @territory.resend_handovers(edit outbox)
+  if @confirmations >= confirmations_needed { @territory.hold(@links.cell(), @links, edit outbox) }
 
   is_checkup = @beats % beats_per_checkup == 0
   if is_checkup or @confirmations < confirmations_needed { outbox.send_to_entry(:seek(@me())) }
@@ -74,6 +95,12 @@ pub fn Peer.receive(edit self, from: Contact, message: Message, now: Int, edit o
     }
     :hello_back(neighbors) => @meet(from, neighbors, now, edit outbox)
     :climb(seeker, level) => @on_climb(seeker, level, edit outbox)
+    :handover(to, span) => {
+      if to != @me() { return }  // An earlier run of this name may have passed some of it on.
+      outbox.send(from, :handover_received)
+      if not @has_joined() and span.has(to.name) { @territory.hold(span, @links, edit outbox) }
+    }
+    :handover_received => @territory.note_receipt(from)
   }
 }
 
@@ -89,7 +116,7 @@ fn Peer.on_seek(edit self, seeker: Contact, now: Int, edit outbox: Outbox) {
 
   if next == @me() {
     outbox.send(seeker, :welcome(@neighbors()))
-    @hear_from(seeker, now)
+    @hear_from(seeker, now, edit outbox)
   } else {
     outbox.send(next, :seek(seeker))
   }
@@ -108,7 +135,7 @@ fn Peer.on_climb(edit self, seeker: Contact, level: Int, edit outbox: Outbox) {
 // A peer that's only been named by another is greeted, and isn't linked until it speaks for itself.
 // Otherwise neighbors would keep handing a dead peer back to each other.
 fn Peer.meet(edit self, from: Contact, neighbors: Neighbors, now: Int, edit outbox: Outbox) {
-  @hear_from(from, now)
+  @hear_from(from, now, edit outbox)
   for other in neighbors.value {
     if not @links.wants(other) { continue }
     if @links.is_next_door(other.name) { @confirmations = 0 }
@@ -122,9 +149,10 @@ fn Peer.greet(edit self, other: Contact, edit outbox: Outbox) {
   outbox.send(other, :hello(@neighbors()))
 }
 
-fn Peer.hear_from(edit self, other: Contact, now: Int) {
+fn Peer.hear_from(edit self, other: Contact, now: Int, edit outbox: Outbox) {
   was_linked = @links.has(other)
   @links.hear_from(other, now)
+  if @territory.span.has(other.name) { @territory.hold(@territory.span, @links, edit outbox) }
   if was_linked or not @links.has(other) { return }
 
   @changed_at_beat = @beats

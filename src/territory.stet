@@ -1,0 +1,44 @@
+// The names that a peer can vouch for, where it knows that there's no peer but itself.
+//
+// Pointers alone can't say that, since they may skip a peer while a level is broken or half built.
+// So the first peer starts with every name, and a newcomer gets its share from the peer that held
+// it. A share whose holder fails belongs to nobody, and searches report it as unsearched, until the
+// peer next to it is sure of its place and takes it over.
+import ./links { Contact, Links }
+import ./messages { Outbox }
+import ./spans { Span }
+
+// After this many tries, the receiver is presumed dead, and its share is left to be taken over.
+const handover_tries = 16
+
+data Handover { to: Contact, span: Span, tries: Int }
+
+pub type Territory { pub readonly span: Span, unacknowledged: List<Handover> = [] }
+
+pub fn Territory.of(span: Span) -> Territory { Territory { span } }
+
+// Becomes the part of `span` that's in the owner's cell, and hands the rest to its neighbors.
+pub fn Territory.hold(edit self, span: Span, links: Links, edit outbox: Outbox) {
+  claim every name: Text {
+    @span.has(name) == (span.has(name) and links.cell().has(name))
+  }
+
+  @span = span.overlap(links.cell())
+  for branch in links.divide(span) {
+    if branch.to == links.owner { continue }
+    @unacknowledged.push(Handover { to: branch.to, span: branch.span, tries: 1 })
+    outbox.send(branch.to, :handover(branch.to, branch.span))
+  }
+}
+
+pub fn Territory.resend_handovers(edit self, edit outbox: Outbox) {
+  @unacknowledged.retain(handover => handover.tries < handover_tries)
+  for edit handover in @unacknowledged {
+    handover.tries += 1
+    outbox.send(handover.to, :handover(handover.to, handover.span))
+  }
+}
+
+pub fn Territory.note_receipt(edit self, from: Contact) {
+  @unacknowledged.retain(handover => handover.to != from)
+}
