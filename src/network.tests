@@ -127,3 +127,11 @@ test "peers that are cut off from the entry take nothing over" {
   network.wait(2000)
   expect network.territories() == ["(*, m)", "(*, *)", "[x, *)"]
 }
+
+test "a newcomer finds its place even where few seeks get through" {
+  var network = Network.new(1)
+  network.loss = 30
+  for name in numbered(150) { network.join(name) }
+  network.wait(800)
+  expect network.names().all(name => network.peer(name).is_in_place())
+}

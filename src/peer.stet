@@ -12,6 +12,11 @@ const silence_limit = 8 * ticks_per_beat
 // Even a peer that sees nothing wrong checks its place this often, which joins split lists.
 const beats_per_checkup = 8
 
+// A seek needs every hop to succeed. So a peer that's still alone after this many beats also greets
+// the entry, and works its way from neighbor to neighbor, keeping its progress if a message is
+// lost.
+const beats_of_patience = 3
+
 // After its links change, a peer climbs for several beats, since a climb may be lost or too early.
 const beats_of_climbing = 4
 
@@ -60,6 +65,10 @@ pub fn Peer.beat(edit self, now: Int, edit outbox: Outbox) {
 
   should_climb = is_checkup or @beats - @changed_at_beat <= beats_of_climbing
   neighbors = @neighbors()
+  if neighbors.value.size == 1 and @beats > beats_of_patience {
+    outbox.send_to_entry(:hello(neighbors))
+  }
+
   for side in Side.all {
     for link in @links.on(side) {
       outbox.send(link.to, :hello(neighbors))
