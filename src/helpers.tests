@@ -1,7 +1,27 @@
 // A plain model of a skip graph, and other helpers for the tests of whole networks.
 import ./network { Network }
+import ./search { Question }
+import ./tally { Answer }
 
 pub fn numbered(count: Int) -> List<Text> { List.filled_by(count, i => "p{i.zero_pad(3)}") }
+
+pub fn network_of(names: [Text], seed: Int) -> Network {
+  var network = Network.new(seed)
+  for name in names { network.join(name) }
+  network.wait(600)
+  network
+}
+
+pub fn ask(edit network: Network, origin: Str, question: Question) -> Answer {
+  id = network.start_search(origin, question)
+  loop {
+    for outcome in network.take_outcomes() {
+      if outcome.id == id { return outcome.answer else panic("the origin is running") }
+    }
+
+    network.wait(1)
+  }
+}
 
 fn bits_of(network: Network, name: Str) -> u64 { network.peer(name).me().bits }
 

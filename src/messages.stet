@@ -1,8 +1,12 @@
 // All that peers say to each other. Any message may be lost, late or out of order.
 import ./links { Contact }
 import ./spans { Span }
+import ./tally { Answer }
 
 pub type Neighbors = Frozen<List<Contact>>
+
+pub type SearchId = distinct Int
+pub data Query { id: SearchId, origin: Contact }
 
 pub type Message =
   | seek(seeker: Contact)               // travels to the peer that the seeker belongs next to
@@ -12,6 +16,8 @@ pub type Message =
   | climb(seeker: Contact, level: Int)  // walks a level to find the seeker's neighbor above it
   | handover(to: Contact, Span)         // gives a newcomer its territory
   | handover_received
+  | range(Query, Span)               // one branch of a search
+  | report(SearchId, covered: Span)  // there's nobody here but, perhaps, the sender
 
 // The entry is the one address that every peer knows from the start.
 pub type Address = entry | peer(Contact)
@@ -19,7 +25,7 @@ pub type Address = entry | peer(Contact)
 pub data Outgoing { to: Address, message: Message }
 
 // What a peer wants done after it has handled an event.
-pub data Outbox { messages: List<Outgoing> = [] }
+pub data Outbox { messages: List<Outgoing> = [], answers: List<(SearchId, Answer)> = [] }
 
 pub fn Outbox.send(edit self, to: Contact, take message: Message) {
   @messages.push(Outgoing { to: :peer(to), message })

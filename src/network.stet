@@ -1,8 +1,10 @@
 // A simulated network of peers. Time passes in ticks, and all chance comes from one seed.
 import random
 import ./links { Contact, contact }
-import ./messages { Address, Message, Outbox }
+import ./messages { Address, Message, Outbox, SearchId }
 import ./peer { Peer, ticks_per_beat }
+import ./search { Question }
+import ./tally { Answer }
 
 pub type Percent = Int where 0 <= it <= 100
 pub type Delay = Int where 1 <= it <= 1_000_000_000
@@ -16,6 +18,9 @@ data Host { peer: Peer, start_order: Int, island: Int = mainland }
 data Packet { from: Contact, island: Int, to: Address, message: Message }
 type Event = beat(Contact) | arrival(Packet)
 
+// There's no answer if the peer that was asked crashed first.
+pub data Outcome { id: SearchId, answer: Answer? }
+
 pub type Network {
   pub readonly now: Int = 0,
   pub loss: Percent = 0,
@@ -26,6 +31,8 @@ pub type Network {
   islands: Int = 0,
   pub readonly entry: Contact? = none,
   calendar: Map<Int, List<Event>> = Map(),
+  searches_started: Int = 0,
+  outcomes: List<Outcome> = [],
 }
 
 pub fn Network.new(seed: Int) -> Network { Network { rng: random.new(seed) } }
@@ -57,6 +64,8 @@ pub fn Network.join_with_bits(edit self, name: Str, bits: u64) {
 pub fn Network.crash(edit self, name: Str) {
   require @is_running(name)
 
+  ids = @peer(name).searches.keys()
+  for id in ids { @outcomes.push(Outcome { id, answer: none }) }
   _ = @hosts.swap_remove(name)
   if @entry?.name == name { @choose_entry() }
 }
@@ -83,6 +92,20 @@ fn Network.choose_entry(edit self) {
     @entry = host.peer.me()
   }
 }
+
+// Every search has exactly one outcome, sooner or later.
+pub fn Network.start_search(edit self, origin: Str, question: Question) -> SearchId {
+  id = SearchId(@searches_started)
+  @searches_started += 1
+  var outbox = Outbox {}
+  now = @now
+  @host(origin).peer.start_search(id, question, now, edit outbox)
+  @dispatch(@peer(origin).me(), @host(origin).island, edit outbox)
+  id
+}
+
+// Returns the searches that have ended since the last call.
+pub fn Network.take_outcomes(edit self) -> List<Outcome> { replace(edit @outcomes, []) }
 
 pub fn Network.wait(edit self, ticks: Int) {
   for _ in 0..ticks { @tick() }
@@ -123,6 +146,7 @@ fn Network.deliver(edit self, packet: Packet, edit outbox: Outbox) {
 
 // Empties a peer's outbox onto the network.
 fn Network.dispatch(edit self, from: Contact, island: Int, edit outbox: Outbox) {
+  for (id, answer) in replace(edit outbox.answers, []) { @outcomes.push(Outcome { id, answer }) }
   while outbox.messages.pop() is some(outgoing) {
     if @rng.below(100) < @loss { continue }
     packet = Packet { from, island, to: outgoing.to, message: outgoing.message }

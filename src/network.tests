@@ -1,4 +1,4 @@
-import ./helpers { expect_skip_graph, numbered }
+import ./helpers { expect_skip_graph, network_of, numbered }
 
 test "peers that join one at a time form a skip graph" {
   var network = Network.new(each(0..5))
@@ -26,13 +26,6 @@ test "unlucky bits still give a skip graph" {
 
   network.wait(500)
   expect_skip_graph(network)
-}
-
-fn network_of(names: [Text], seed: Int) -> Network {
-  var network = Network.new(seed)
-  for name in names { network.join(name) }
-  network.wait(600)
-  network
 }
 
 test "the survivors mend every level, however many peers crash" {

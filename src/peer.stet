@@ -1,6 +1,7 @@
 // The rules that each peer follows. A peer sees only its own state, its messages and the time.
 import ./links { Contact, Links, Side, shared_level }
-import ./messages { Message, Neighbors, Outbox }
+import ./messages { Message, Neighbors, Outbox, Query, SearchId }
+import ./search { Question, Search }
 import ./spans { Span }
 import ./territory { Territory }
 
@@ -28,6 +29,7 @@ const confirmations_needed = 10
 pub type Peer {
   pub readonly links: Links,
   pub readonly territory: Territory,
+  pub readonly searches: Map<SearchId, Search> = Map(),
   beats: Int = 0,
   confirmations: Int = 0,
   changed_at_beat: Int = 0,
@@ -56,6 +58,7 @@ pub fn Peer.is_in_place(self) -> Bool { @territory.span == @links.cell() }
 pub fn Peer.beat(edit self, now: Int, edit outbox: Outbox) {
   @beats += 1
   @greeted.clear()
+  for id in @searches.keys() { @finish_if_over(id, now, edit outbox) }
   @drop_silent_neighbors(now)
   @territory.resend_handovers(edit outbox)
   if @confirmations >= confirmations_needed { @territory.hold(@links.cell(), @links, edit outbox) }
@@ -110,6 +113,8 @@ pub fn Peer.receive(edit self, from: Contact, message: Message, now: Int, edit o
       if not @has_joined() and span.has(to.name) { @territory.hold(span, @links, edit outbox) }
     }
     :handover_received => @territory.note_receipt(from)
+    :range(query, span) => @fan_out(query, span, now, edit outbox)
+    :report(id, covered) => @on_report(id, from, covered, now, edit outbox)
   }
 }
 
@@ -166,4 +171,61 @@ fn Peer.hear_from(edit self, other: Contact, now: Int, edit outbox: Outbox) {
 
   @changed_at_beat = @beats
   if @links.is_next_door(other.name) { @confirmations = 0 }
+}
+
+// The answer comes in this outbox or a later one.
+pub fn Peer.start_search(
+  edit self,
+  id: SearchId,
+  question: Question,
+  now: Int,
+  edit outbox: Outbox,
+) {
+  @searches[id] = Search.new(question, now)
+  query = Query { id, origin: @me() }
+  match question {
+    :range(span) => @fan_out(query, span, now, edit outbox)
+  }
+}
+
+fn Peer.fan_out(edit self, query: Query, span: Span, now: Int, edit outbox: Outbox) {
+  branches = @links.divide(span)
+  for branch in branches {
+    if branch.to == @me() {
+      @report(query, branch.span, now, edit outbox)
+    } else {
+      outbox.send(branch.to, :range(query, branch.span))
+    }
+  }
+}
+
+// Reports straight to the origin, so that a relay which fails later takes no results with it.
+fn Peer.report(edit self, query: Query, asked: Span, now: Int, edit outbox: Outbox) {
+  covered = asked.overlap(@territory.span)
+  if covered.is_empty() { return }
+  if query.origin == @me() {
+    @on_report(query.id, query.origin, covered, now, edit outbox)
+  } else {
+    outbox.send(query.origin, :report(query.id, covered))
+  }
+}
+
+fn Peer.on_report(
+  edit self,
+  id: SearchId,
+  from: Contact,
+  covered: Span,
+  now: Int,
+  edit outbox: Outbox,
+) {
+  edit search = @searches.get(id) else return  // It came too late.
+  search.record(from.name, covered, now)
+  @finish_if_over(id, now, edit outbox)
+}
+
+fn Peer.finish_if_over(edit self, id: SearchId, now: Int, edit outbox: Outbox) {
+  search = @searches.get(id) else panic("the search is under way")
+  if not search.is_over(now) { return }
+  outbox.answers.push((id, search.answer()))
+  _ = @searches.swap_remove(id)
 }

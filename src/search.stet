@@ -1,0 +1,26 @@
+// A search, as the peer that started it keeps it.
+import ./spans { Span }
+import ./tally { Answer, Tally }
+
+// A search that has had no report for this many ticks ends with what it has.
+const patience = 300
+
+pub type Question = range(Span)
+
+pub type Search { tally: Tally, heard_at: Int }
+
+pub fn Search.new(question: Question, now: Int) -> Search {
+  :range(range) = question
+  Search { tally: Tally.new(range), heard_at: now }
+}
+
+pub fn Search.record(edit self, peer: Str, covered: Span, now: Int) {
+  @tally.record(peer, covered)
+  @heard_at = now
+}
+
+pub fn Search.is_over(self, now: Int) -> Bool {
+  @tally.unsearched.is_empty() or now - @heard_at >= patience
+}
+
+pub fn Search.answer(self) -> Answer { @tally.answer() }

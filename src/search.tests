@@ -1,0 +1,79 @@
+import ./helpers { ask, network_of, numbered }
+import ./network { Network }
+
+fn between(low: Str?, high: Str?) -> Question { :range(Span.inclusive(low, high)) }
+
+fn Answer.gaps(self) -> List<Text> { @unsearched.map(span => span.notation()) }
+
+// Level 0 is a b c d e f g h, level 1 has a c e g and b d f h, and level 2 has a e, c g, b f and d
+// h.
+fn perfect_eight() -> Network {
+  var network = Network.new(1)
+  bits: [u64; 8] = [0b000, 0b100, 0b010, 0b110, 0b001, 0b101, 0b011, 0b111]
+  for at, name in ["a", "b", "c", "d", "e", "f", "g", "h"] {
+    network.join_with_bits(name, bits[at] << 61)
+  }
+
+  network.wait(500)
+  network
+}
+
+test "every range from every peer gives exactly the names in it" {
+  names: List<Text> = ["b", "d", "da", "f", "k", "é"]
+  ends = ["a", "b", "c", "d", "da", "e", "k", "z", "é", "ü"]
+  var network = network_of(names, each(0..3))
+  for origin in names {
+    for low in ends {
+      for high in ends.filter(high => low <= high) {
+        expect ask(edit network, origin, between(low, high))
+          == Answer { matches: names.filter(name => low <= name <= high), unsearched: [] }
+      }
+    }
+
+    expect ask(edit network, origin, between(none, none)).matches == names
+  }
+}
+
+test "a search of everyone takes the shortcuts" {
+  var network = network_of(numbered(200), 1)
+  started = network.now
+  network.max_delay = 1
+  expect ask(edit network, "p000", between(none, none)).matches == numbered(200)
+  expect network.now - started <= 25
+}
+
+test "a lost branch is reported as just its interval, until the levels are mended" {
+  var network = perfect_eight()
+  network.crash("c")
+  answer = ask(edit network, "a", between("a", "z"))
+  expect answer.matches == ["a", "b", "e", "f", "g", "h"]
+  expect answer.gaps() == ["[c, e)"]
+
+  network.wait(200)
+  expect ask(edit network, "a", between("a", "z"))
+    == Answer { matches: ["a", "b", "d", "e", "f", "g", "h"], unsearched: [] }
+}
+
+test "a gap that's bridged but not yet confirmed is still unsearched" {
+  var network = perfect_eight()
+  network.crash("c")
+  network.wait(220)
+  answer = ask(edit network, "a", between("a", "z"))
+  expect answer.matches == ["a", "b", "d", "e", "f", "g", "h"]
+  expect answer.gaps() == ["[c, d)"]
+}
+
+test "when every message is lost, only the origin's own stretch is searched" {
+  var network = perfect_eight()
+  network.loss = 100
+  answer = ask(edit network, "d", between("b", "g"))
+  expect answer.matches == ["d"] and answer.gaps() == ["[b, d)", "[e, g]"]
+}
+
+test "a search whose origin crashes has no answer" {
+  var network = perfect_eight()
+  id = network.start_search("a", between("c", "g"))
+  network.crash("a")
+  network.wait(400)
+  expect network.take_outcomes().map(outcome => (outcome.id, outcome.answer)) == [(id, none)]
+}
