@@ -17,6 +17,7 @@ pub type Message =
   | handover(to: Contact, Span)         // gives a newcomer its territory
   | handover_received
   | range(Query, Span)               // one branch of a search
+  | nearest(Query, target: Text)     // travels to the peer whose cell has the target
   | report(SearchId, covered: Span)  // there's nobody here but, perhaps, the sender
 
 // The entry is the one address that every peer knows from the start.

@@ -114,6 +114,7 @@ pub fn Peer.receive(edit self, from: Contact, message: Message, now: Int, edit o
     }
     :handover_received => @territory.note_receipt(from)
     :range(query, span) => @fan_out(query, span, now, edit outbox)
+    :nearest(query, target) => @close_in(query, target, now, edit outbox)
     :report(id, covered) => @on_report(id, from, covered, now, edit outbox)
   }
 }
@@ -185,6 +186,7 @@ pub fn Peer.start_search(
   query = Query { id, origin: @me() }
   match question {
     :range(span) => @fan_out(query, span, now, edit outbox)
+    :nearest(target) => @close_in(query, target, now, edit outbox)
   }
 }
 
@@ -196,6 +198,21 @@ fn Peer.fan_out(edit self, query: Query, span: Span, now: Int, edit outbox: Outb
     } else {
       outbox.send(branch.to, :range(query, branch.span))
     }
+  }
+}
+
+fn Peer.close_in(edit self, query: Query, target: Str, now: Int, edit outbox: Outbox) {
+  next = @links.next_hop(target)
+  if next != @me() {
+    outbox.send(next, :nearest(query, target))
+    return
+  }
+
+  @report(query, Span.everything(), now, edit outbox)
+
+  // The peer above the target has to answer for itself, since it may have failed.
+  if @me().name < target and @links.pointer(:right, 0) is some(above) {
+    outbox.send(above, :range(query, Span.only(above.name)))
   }
 }
 

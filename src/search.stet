@@ -5,13 +5,17 @@ import ./tally { Answer, Tally }
 // A search that has had no report for this many ticks ends with what it has.
 const patience = 300
 
-pub type Question = range(Span)
+pub type Question = range(Span) | nearest(Text)
 
-pub type Search { tally: Tally, heard_at: Int }
+pub type Search { question: Question, tally: Tally, heard_at: Int }
 
 pub fn Search.new(question: Question, now: Int) -> Search {
-  :range(range) = question
-  Search { tally: Tally.new(range), heard_at: now }
+  range = match question {
+    :range(span) => span
+    :nearest(_) => Span.everything()
+  }
+
+  Search { question, tally: Tally.new(range), heard_at: now }
 }
 
 pub fn Search.record(edit self, peer: Str, covered: Span, now: Int) {
@@ -20,7 +24,17 @@ pub fn Search.record(edit self, peer: Str, covered: Span, now: Int) {
 }
 
 pub fn Search.is_over(self, now: Int) -> Bool {
-  @tally.unsearched.is_empty() or now - @heard_at >= patience
+  is_complete = match @question {
+    :range(_) => @tally.unsearched.is_empty()
+    :nearest(target) => @tally.nearest(target).unsearched.is_empty()
+  }
+
+  is_complete or now - @heard_at >= patience
 }
 
-pub fn Search.answer(self) -> Answer { @tally.answer() }
+pub fn Search.answer(self) -> Answer {
+  match @question {
+    :range(_) => @tally.answer()
+    :nearest(target) => @tally.nearest(target)
+  }
+}

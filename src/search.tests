@@ -77,3 +77,37 @@ test "a search whose origin crashes has no answer" {
   network.wait(400)
   expect network.take_outcomes().map(outcome => (outcome.id, outcome.answer)) == [(id, none)]
 }
+
+test "the nearest names are the target itself, or else its neighbors" {
+  var network = perfect_eight()
+  cases: List<(Text, List<Text>)> = [
+    ("d", ["d"]),
+    ("dd", ["d", "e"]),
+    ("A", ["a"]),
+    ("a", ["a"]),
+    ("h", ["h"]),
+    ("z", ["h"]),
+  ]
+
+  for origin in network.names() {
+    for (target, matches) in cases {
+      started = network.now
+      expect ask(edit network, origin, :nearest(target)) == Answer { matches, unsearched: [] }
+      expect network.now - started < 50
+    }
+  }
+}
+
+test "a nearest name that has crashed isn't given, and its side is unsearched" {
+  var network = perfect_eight()
+  network.crash("e")
+  answer = ask(edit network, "a", :nearest("dd"))
+  expect answer.matches == ["d"] and answer.gaps() == ["[e, *)"]
+}
+
+test "a nearest search that's lost on its way has searched nothing" {
+  var network = perfect_eight()
+  network.crash("e")
+  answer = ask(edit network, "a", :nearest("ff"))
+  expect answer.matches == [] and answer.gaps() == ["(*, *)"]
+}

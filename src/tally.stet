@@ -80,3 +80,35 @@ pub fn Tally.answer(self) -> Answer {
 
   Answer { matches: @found.keys().sorted(), unsearched: @unsearched }
 }
+
+// Keeps the closest name found on each side of the target, or the target itself if that was found,
+// and the unsearched stretches in which a closer one could be hiding.
+pub fn Tally.nearest(self, target: Str) -> Answer {
+  claim every name: Text {
+    result.matches.has(name) == (@found.has(name) and is_unbeaten(@found, target, name))
+  }
+
+  claim every name: Text {
+    any_has(result.unsearched, name)
+      == (any_has(@unsearched, name) and is_unbeaten(@found, target, name))
+  }
+
+  found = @answer().matches
+  window = Span.inclusive(
+    found.last_where(name => name <= target),
+    found.first_where(name => name >= target),
+  )
+
+  prove every name: Text { window.has(name) == is_unbeaten(@found, target, name) }
+  Answer {
+    matches: found.filter(name => window.has(name)),
+    unsearched: @unsearched.map(span => span.overlap(window)).filter(span => not span.is_empty()),
+  }
+}
+
+// Nothing that was found is closer to the target on this name's side.
+pub spec fn is_unbeaten(found: Set<Text>, target: Str, name: Str) -> Bool {
+  every other in found {
+    not (name < other <= target) and not (target <= other < name)
+  }
+}
