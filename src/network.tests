@@ -128,3 +128,15 @@ test "a newcomer finds its place even where few seeks get through" {
   network.wait(800)
   expect network.names().all(name => network.peer(name).is_in_place())
 }
+
+test "a peer takes over a gap even if it's the entry's only way to the left" {
+  var network = Network.new(1)
+  for (name, bits) in [("d", u64(0b00)), ("c", 0b10), ("b", 0b00), ("a", 0b10)] {
+    network.join_with_bits(name, bits << 62)
+  }
+
+  network.wait(500)
+  network.crash("c")
+  network.wait(600)
+  expect network.territories() == ["(*, b)", "[b, d)", "[d, *)"]
+}

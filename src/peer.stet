@@ -97,7 +97,7 @@ pub fn Peer.receive(edit self, from: Contact, message: Message, now: Int, edit o
     :seek(seeker) => @on_seek(seeker, now, edit outbox)
     :welcome(neighbors) => {
       @meet(from, neighbors, now, edit outbox)
-      if @links.next_hop_avoiding(@me().name) == from { @confirmations += 1 }
+      if @links.is_next_door(from.name) { @confirmations += 1 }
     }
     :hello(neighbors) => {
       // A linked peer gets heartbeats anyway. The reply goes before the sender displaces anyone, so
@@ -121,8 +121,8 @@ pub fn Peer.receive(edit self, from: Contact, message: Message, now: Int, edit o
 
 fn Peer.neighbors(self) -> Neighbors { Frozen.of(@links.contacts()) }
 
-// A seek ignores pointers to the seeker, so that it ends at the peer that should be next to it,
-// even if a shortcut already leads to the seeker from a list that it's missing from.
+// A seek ignores pointers to the seeker, so that it ends at a peer that should be next to it, on
+// either side, even if a shortcut already leads to the seeker from a list that it's missing from.
 fn Peer.on_seek(edit self, seeker: Contact, now: Int, edit outbox: Outbox) {
   next = @links.next_hop_avoiding(seeker.name) else {
     @confirmations += 1  // This peer is the entry, and is alone.
