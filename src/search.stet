@@ -7,15 +7,18 @@ const patience = 300
 
 pub type Question = range(Span) | nearest(Text)
 
-pub type Search { question: Question, tally: Tally, heard_at: Int }
-
-pub fn Search.new(question: Question, now: Int) -> Search {
-  range = match question {
+// The names that could be in the answer.
+pub fn Question.scope(self) -> Span {
+  match self {
     :range(span) => span
     :nearest(_) => Span.everything()
   }
+}
 
-  Search { question, tally: Tally.new(range), heard_at: now }
+pub type Search { question: Question, tally: Tally, heard_at: Int }
+
+pub fn Search.new(question: Question, now: Int) -> Search {
+  Search { question, tally: Tally.new(question.scope()), heard_at: now }
 }
 
 pub fn Search.record(edit self, peer: Str, covered: Span, now: Int) {

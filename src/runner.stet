@@ -1,0 +1,138 @@
+// Carries out a script's commands on a simulated network.
+import ./audit
+import ./messages { SearchId }
+import ./network { Network, Outcome }
+import ./report
+import ./script { Line, Mistake, Wanted }
+import ./search { Question }
+import ./spans { Span }
+import ./tally { Answer }
+
+// A fault can keep a join or a repair from ever finishing, so the script moves on after this long.
+const max_wait = 5000
+
+const ticks_per_audit = 10
+
+data Asked { wanted: Wanted, origin: Text, started_at: Int }
+
+pub type Runner { network: Network, asked: Map<SearchId, Asked> = Map(), output: Text = "" }
+
+pub fn Runner.new(seed: Int) -> Runner { Runner { network: Network.new(seed) } }
+
+// Returns what the commands have printed since the last call.
+pub fn Runner.take_output(edit self) -> Text { replace(edit @output, "") }
+
+pub fn Runner.run(edit self, line: Line) {
+  match line.command {
+    :join(names) => @join(names, line)
+    :crash(names) => {
+      @check_running(names, line)
+      for name in names { @network.crash(name) }
+    }
+    :isolate(names) => {
+      @check_running(names, line)
+      @network.isolate(names)
+    }
+    :heal => @network.heal()
+    :loss(percent) => @network.loss = percent
+    :delay(ticks) => @network.max_delay = ticks
+    :wait(ticks) => for _ in 0..ticks { @tick() }
+    :settle => @settle()
+    :search(wanted, origin) => @search(wanted, origin, line)
+    :show(names) => {
+      @check_running(names, line)
+      for name in if names.is_empty() { @network.names() } else { names } {
+        @output.add(report.pointer_lines(@network.peer(name).links))
+      }
+    }
+  }
+
+  @print_outcomes()
+}
+
+// Waits for the searches that are still in the background.
+pub fn Runner.finish(edit self) {
+  while not @asked.is_empty() { @tick() }
+}
+
+fn Runner.check_running(self, names: [Text], line: Line) {
+  if names.first_where(name => not @network.is_running(name)) is some(name) {
+    fail Mistake { line_number: line.number, message: "{name} isn't running" }
+  }
+}
+
+fn Runner.join(edit self, names: [Text], line: Line) {
+  if names.first_where(name => @network.is_running(name)) is some(name) {
+    fail Mistake { line_number: line.number, message: "{name} is already running" }
+  }
+
+  for name in names { @network.join(name) }
+  if line.is_background { return }
+
+  var joining = copy names
+  for _ in 0..max_wait {
+    @tick()
+    joining.retain(name => not @network.peer(name).is_in_place())
+    if joining.is_empty() { return }
+  }
+
+  @output.add("still joining after {max_wait} ticks: {joining.join(" ")}\n")
+}
+
+fn Runner.settle(edit self) {
+  var waited = 0
+  while not audit.is_settled(@network) {
+    if waited >= max_wait {
+      @output.add("not settled after {waited} ticks\n")
+      return
+    }
+
+    for _ in 0..ticks_per_audit { @tick() }
+    waited += ticks_per_audit
+  }
+
+  @output.add("settled after {waited} ticks\n")
+}
+
+fn Runner.search(edit self, wanted: Wanted, named_origin: Text?, line: Line) {
+  origin = named_origin
+    else @network.entry?.name
+    else fail Mistake { line_number: line.number, message: "no peer is running" }
+  @check_running([origin], line)
+
+  id = @network.start_search(origin, question_for(wanted))
+  @asked[id] = Asked { wanted, origin, started_at: @network.now }
+  @print_outcomes()
+  while not line.is_background and @asked.has(id) { @tick() }
+}
+
+fn question_for(wanted: Wanted) -> Question {
+  match wanted {
+    :range(low, high) => :range(Span.inclusive(low, high))
+    :nearest(target) => :nearest(target)
+  }
+}
+
+fn Runner.tick(edit self) {
+  @network.wait(1)
+  @print_outcomes()
+}
+
+fn Runner.print_outcomes(edit self) {
+  for outcome in @network.take_outcomes() { @print_outcome(outcome) }
+}
+
+fn Runner.print_outcome(edit self, outcome: Outcome) {
+  asked = @asked.swap_remove(outcome.id) else panic("a search has only one outcome")
+  verdict = match outcome.answer {
+    some(answer) if answer.unsearched.is_empty() => "complete"
+    some(_) => "incomplete"
+    none => "origin crashed"
+  }
+
+  answer = outcome.answer
+    else Answer { matches: [], unsearched: [question_for(asked.wanted).scope()] }
+  took = (@network.now - asked.started_at).with_noun("tick", "ticks")
+  @output.add("{report.search_title(asked.wanted, asked.origin)}: {verdict} after {took}\n")
+  @output.add(report.answer_lines(asked.wanted, answer))
+}
