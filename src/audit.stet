@@ -2,9 +2,10 @@
 import ./links { Contact, shared_level }
 import ./network { Network }
 
-// Whether the running peers form an exact skip graph, and between them vouch for every name.
+// Whether the peers that can reach the entry form an exact skip graph, and between them vouch for
+// every name. To them, a peer that's cut off is the same as one that has crashed.
 pub fn is_settled(network: Network) -> Bool {
-  peers = network.names()
+  peers = network.names().filter(name => network.can_reach_entry(name))
   peers.all(name => network.peer(name).is_in_place())
     and is_linked(network, peers.map(name => network.peer(name).me()), level: 0)
 }

@@ -72,6 +72,29 @@ test "a search in the background is printed when it ends, even after the script"
   )
 }
 
+test "peers that are cut off count as failed, and come back after a heal" with scenarios {
+  with_tool(
+    () => expect_output(
+      [
+        "join ann bob cat", "isolate cat", "settle", "range * *", "range * * from cat", "heal",
+        "settle", "range c d",
+      ],
+      [
+        "settled",
+        "range * * from ann: complete",
+        "  match ann",
+        "  match bob",
+        "range * * from cat: incomplete",
+        "  match cat",
+        "  unsearched (*, cat)",
+        "settled",
+        "range c d from ann: complete",
+        "  match cat",
+      ],
+    )
+  )
+}
+
 test "a fault that never ends doesn't hold the script up" with scenarios {
   with_tool(
     () => expect_output(

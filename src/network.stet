@@ -46,6 +46,10 @@ fn Network.host(self, name: Str) -> edit Host { @hosts.get(name) else panic("the
 
 pub fn Network.peer(self, name: Str) -> read Peer { @host(name).peer }
 
+pub fn Network.can_reach_entry(self, name: Str) -> Bool {
+  @entry is some(entry) and @host(entry.name).island == @host(name).island
+}
+
 pub fn Network.join(edit self, name: Str) { @join_with_bits(name, @rng.next()) }
 
 pub fn Network.join_with_bits(edit self, name: Str, bits: u64) {
