@@ -218,13 +218,23 @@ fn Peer.close_in(edit self, query: Query, target: Str, now: Int, edit outbox: Ou
 
 // Reports straight to the origin, so that a relay which fails later takes no results with it.
 fn Peer.report(edit self, query: Query, asked: Span, now: Int, edit outbox: Outbox) {
-  covered = asked.overlap(@territory.span)
+  covered = @vouched_part(asked)
   if covered.is_empty() { return }
   if query.origin == @me() {
     @on_report(query.id, query.origin, covered, now, edit outbox)
   } else {
     outbox.send(query.origin, :report(query.id, covered))
   }
+}
+
+fn Peer.vouched_part(self, asked: Span) -> Span {
+  claim result.has(@me().name) == asked.has(@me().name)
+
+  // A report never tells the origin that a neighbor isn't there.
+  claim every link in @links.left { not result.has(link.to.name) }
+  claim every link in @links.right { not result.has(link.to.name) }
+
+  asked.overlap(@territory.span)
 }
 
 fn Peer.on_report(

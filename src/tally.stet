@@ -24,6 +24,13 @@ pub spec fn are_in_order(spans: [Span]) -> Bool {
   }
 }
 
+// Sorted, with no duplicates.
+pub spec fn is_ascending(names: [Text]) -> Bool {
+  every later in 0..names.size {
+    every earlier in 0..later { names[earlier] < names[later] }
+  }
+}
+
 pub data Answer { matches: List<Text>, unsearched: List<Span> }
 
 pub fn Tally.new(range: Span) -> Tally {
@@ -70,10 +77,7 @@ fn subtract(edit spans: List<Span>, hole: Span) {
 }
 
 pub fn Tally.answer(self) -> Answer {
-  claim every later in 0..result.matches.size {
-    every earlier in 0..later { result.matches[earlier] < result.matches[later] }
-  }
-
+  claim is_ascending(result.matches)
   claim every name in result.matches { @range.has(name) }
   claim every name: Text { result.matches.has(name) == @found.has(name) }
   claim result.unsearched == @unsearched
@@ -84,6 +88,7 @@ pub fn Tally.answer(self) -> Answer {
 // Keeps the closest name found on each side of the target, or the target itself if that was found,
 // and the unsearched stretches in which a closer one could be hiding.
 pub fn Tally.nearest(self, target: Str) -> Answer {
+  claim is_ascending(result.matches)
   claim every name: Text {
     result.matches.has(name) == (@found.has(name) and is_unbeaten(@found, target, name))
   }
