@@ -16,7 +16,7 @@ table Pause | ticks: Int {
   hop       | 4
   beat      | 25
   noticed   | 165
-  mended    | 370
+  mended    | 410
 }
 
 type Churn = join(Group) | crash(Group) | range(Letter, Letter, Letter) | nearest(Letter, Letter)

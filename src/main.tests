@@ -87,6 +87,7 @@ test "peers that are cut off count as failed, and come back after a heal" with s
         "range * * from cat: incomplete",
         "  match cat",
         "  unsearched (*, cat)",
+        "  unsearched (cat, *)",
         "settled",
         "range c d from ann: complete",
         "  match cat",

@@ -16,6 +16,8 @@ pub type Message =
   | climb(seeker: Contact, level: Int)  // walks a level to find the seeker's neighbor above it
   | handover(to: Contact, Span)         // gives a newcomer its territory
   | handover_received
+  | ping(sent_at: Int)  // asks whether the entry can be reached
+  | pong(sent_at: Int)
   | range(Query, Span)               // one branch of a search
   | nearest(Query, target: Text)     // travels to the peer whose cell has the target
   | report(SearchId, covered: Span)  // there's nobody here but, perhaps, the sender

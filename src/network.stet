@@ -56,7 +56,7 @@ pub fn Network.join_with_bits(edit self, name: Str, bits: u64) {
   require not @is_running(name)
 
   me = contact(name, bits)
-  peer = if @hosts.is_empty() { Peer.founder(me) } else { Peer.newcomer(me) }
+  peer = if @hosts.is_empty() { Peer.founder(me, @now) } else { Peer.newcomer(me, @now) }
   @hosts[name] = Host { peer, start_order: @starts }
   @starts += 1
   is_entry_reachable = @entry is some(entry) and @host(entry.name).island == mainland

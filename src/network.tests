@@ -114,11 +114,18 @@ test "a crashed peer's territory is nobody's until its neighbor is sure" {
   expect network.territories() == ["(*, x)", "[x, *)"]
 }
 
-test "peers that are cut off from the entry take nothing over" {
+test "peers that are cut off from the entry give up their territory before it's taken over" {
   var network = network_of(["m", "c", "x"], 1)
+  network.wait(7 * each(0..10))
   network.isolate(["c", "x"])
-  network.wait(2000)
-  expect network.territories() == ["(*, m)", "(*, *)", "[x, *)"]
+  for _ in 0..1000 {
+    network.wait(1)
+    for name in ["c", "x"] {
+      expect not (network.peer(name).has_joined() and network.peer("m").territory.span.has(name))
+    }
+  }
+
+  expect network.territories() == ["[c, c]", "(*, *)", "[x, x]"]
 }
 
 test "a newcomer finds its place even where few seeks get through" {
@@ -139,4 +146,22 @@ test "a peer takes over a gap even if it's the entry's only way to the left" {
   network.crash("c")
   network.wait(600)
   expect network.territories() == ["(*, b)", "[b, d)", "[d, *)"]
+}
+
+test "a handover that a partition held up isn't offered again once it's out of date" {
+  var network = network_of(["a"], 1)
+  network.max_delay = 1
+  network.join("m")
+  network.wait(2)  // Its seek has arrived, and its share is on the way.
+  network.isolate(["m"])
+  network.wait(each(200, 300, 420))
+  network.join("x")
+  network.wait(10)
+  network.heal()
+  for _ in 0..600 {
+    network.wait(1)
+    if network.peer("x").has_joined() { expect not network.peer("m").territory.span.has("x") }
+  }
+
+  expect network.territories() == ["(*, m)", "[m, x)", "[x, *)"]
 }

@@ -24,12 +24,19 @@ const beats_of_climbing = 4
 // A peer is sure of its place once this many seeks in a row have found it there, and then takes
 // over any part of its cell that it doesn't hold. That takes longer than a checkup or the silence
 // limit, so a peer that it's skipping has time to turn up, and longer still on a lossy network.
-const confirmations_needed = 10
+const confirmations_needed = 12
+
+// A peer that can't reach the entry for this long gives its territory up. The others need longer to
+// be sure of their places, so it has stopped vouching before they take the territory over.
+const lease = 10 * ticks_per_beat
+const renewal_age = 2 * ticks_per_beat
 
 pub type Peer {
   pub readonly links: Links,
   pub readonly territory: Territory,
   pub readonly searches: Map<SearchId, Search> = Map(),
+  reached_entry_at: Int,
+  has_lapsed: Bool = false,
   beats: Int = 0,
   confirmations: Int = 0,
   changed_at_beat: Int = 0,
@@ -39,12 +46,12 @@ pub type Peer {
   claim every link in @links.left { not @territory.span.has(link.to.name) }
   claim every link in @links.right { not @territory.span.has(link.to.name) }
 
-pub fn Peer.founder(me: Contact) -> Peer {
-  Peer { links: Links.new(me), territory: Territory.of(Span.everything()) }
+pub fn Peer.founder(me: Contact, now: Int) -> Peer {
+  Peer { links: Links.new(me), territory: Territory.of(Span.everything()), reached_entry_at: now }
 }
 
-pub fn Peer.newcomer(me: Contact) -> Peer {
-  Peer { links: Links.new(me), territory: Territory.of(Span.only(me.name)) }
+pub fn Peer.newcomer(me: Contact, now: Int) -> Peer {
+  Peer { links: Links.new(me), territory: Territory.of(Span.only(me.name)), reached_entry_at: now }
 }
 
 pub fn Peer.me(self) -> read Contact { @links.owner }
@@ -60,6 +67,7 @@ pub fn Peer.beat(edit self, now: Int, edit outbox: Outbox) {
   @greeted.clear()
   for id in @searches.keys() { @finish_if_over(id, now, edit outbox) }
   @drop_silent_neighbors(now)
+  @keep_lease(now, edit outbox)
   @territory.resend_handovers(edit outbox)
   if @confirmations >= confirmations_needed { @territory.hold(@links.cell(), @links, edit outbox) }
 
@@ -92,6 +100,19 @@ fn Peer.drop_silent_neighbors(edit self, now: Int) {
   @links.drop_silent_since(cutoff)
 }
 
+fn Peer.keep_lease(edit self, now: Int, edit outbox: Outbox) {
+  age = now - @reached_entry_at
+  if age >= lease {
+    if @has_joined() { @has_lapsed = true }
+    @territory = Territory.of(Span.only(@me().name))
+    @confirmations = 0
+    outbox.send_to_entry(:ping(now))
+  } else {
+    // Pings go faster as the lease runs out, so that mere message loss seldom ends it.
+    for _ in 0..(age - renewal_age).ceil_div(ticks_per_beat) { outbox.send_to_entry(:ping(now)) }
+  }
+}
+
 pub fn Peer.receive(edit self, from: Contact, message: Message, now: Int, edit outbox: Outbox) {
   match message {
     :seek(seeker) => @on_seek(seeker, now, edit outbox)
@@ -107,12 +128,10 @@ pub fn Peer.receive(edit self, from: Contact, message: Message, now: Int, edit o
     }
     :hello_back(neighbors) => @meet(from, neighbors, now, edit outbox)
     :climb(seeker, level) => @on_climb(seeker, level, edit outbox)
-    :handover(to, span) => {
-      if to != @me() { return }  // An earlier run of this name may have passed some of it on.
-      outbox.send(from, :handover_received)
-      if not @has_joined() and span.has(to.name) { @territory.hold(span, @links, edit outbox) }
-    }
+    :handover(to, span) => if to == @me() { @on_handover(from, span, edit outbox) }
     :handover_received => @territory.note_receipt(from)
+    :ping(sent_at) => outbox.send(from, :pong(sent_at))
+    :pong(sent_at) => @reached_entry_at = max(@reached_entry_at, sent_at)
     :range(query, span) => @fan_out(query, span, now, edit outbox)
     :nearest(query, target) => @close_in(query, target, now, edit outbox)
     :report(id, covered) => @on_report(id, from, covered, now, edit outbox)
@@ -145,6 +164,14 @@ fn Peer.on_climb(edit self, seeker: Contact, level: Int, edit outbox: Outbox) {
 
   onward: Side = if seeker.name < @me().name { :right } else { :left }
   if @links.pointer(onward, level) is some(next) { outbox.send(next, :climb(seeker, level)) }
+}
+
+// Only a peer's first territory can come this way. A later handover may be a repeat, of a span that
+// this peer has since passed some of on. The same goes for one to an earlier run of its name.
+fn Peer.on_handover(edit self, from: Contact, span: Span, edit outbox: Outbox) {
+  outbox.send(from, :handover_received)
+  if @has_joined() or @has_lapsed or not span.has(@me().name) { return }
+  @territory.hold(span, @links, edit outbox)
 }
 
 // A peer that's only been named by another is greeted, and isn't linked until it speaks for itself.

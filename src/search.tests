@@ -111,3 +111,15 @@ test "a nearest search that's lost on its way has searched nothing" {
   answer = ask(edit network, "a", :nearest("ff"))
   expect answer.matches == [] and answer.gaps() == ["(*, *)"]
 }
+
+test "a peer that's cut off doesn't deny one that has since joined in its old territory" {
+  var network = perfect_eight()
+  network.isolate(["f", "g", "h"])
+  network.wait(600)
+  network.join("gg")
+  network.wait(100)
+  expect network.peer("gg").is_in_place()
+
+  answer = ask(edit network, "g", between("g", "h"))
+  expect answer.matches == ["g", "h"] and answer.gaps() == ["(g, h)"]
+}

@@ -8,8 +8,9 @@ import ./links { Contact, Links }
 import ./messages { Outbox }
 import ./spans { Span }
 
-// After this many tries, the receiver is presumed dead, and its share is left to be taken over.
-const handover_tries = 16
+// After this many tries, one each beat, the share is left to be taken over. They have to stop
+// before anyone could have done that, or the share would have two holders.
+const handover_tries = 8
 
 data Handover { to: Contact, span: Span, tries: Int }
 
