@@ -2,9 +2,10 @@
 
 ## Open questions about the spec
 - **Does a search have to account for a peer that is cut off but alive?** The others can't tell it
-  from one that crashed, and they have to mend the gap that a crash leaves. So a peer that stays
-  silent counts as failed, and once the gap is mended, searches neither list it nor report its name
-  as unsearched, until it has spliced itself back in.
+  from one that crashed, and they have to mend the gap that a crash leaves. So a peer that its
+  neighbors don't hear for 160 ticks counts as failed, whether the cause is a crash, a partition,
+  heavy loss or long delays. Once the gap is mended, some 240 ticks later, searches neither list it
+  nor report its name as unsearched, until it has spliced itself back in.
 - **What is the nearest name?** Names have an order but no distance. The search gives the name
   itself if a peer has it, and otherwise the closest name on each side.
 - **How does a peer find the overlay?** There is one entry address, as a DNS record would give. It
@@ -18,3 +19,19 @@
    the matches or inside an unsearched stretch.
 5. Once the faults stop, the peers mend every level, and searches are complete again.
 6. The same script and seed always give the same output.
+
+## Other rules
+- A search is never retried. It ends when it has covered its range, or about 300 ticks after its last
+  report. It starts at the entry, unless it says `from`.
+- If a search's origin crashes, its whole range is printed as unsearched.
+- Searches are printed in the order that they end, and the script's end waits for them all.
+- A peer that hasn't joined yet may be missing from a complete search.
+- A peer that can't reach the entry for 200 ticks vouches only for its own name, until it's sure of
+  its place again. So searches among isolated peers report the stretches between them as unsearched.
+- `join` and `settle` give up after 5,000 ticks, say so, and let the script go on.
+- A peer draws new bits each time it joins, and starts out connected even if its name was isolated.
+- The network loses, delays and reorders messages, but doesn't duplicate or alter them.
+- A name can't be `*` or `&`, begin with `#`, or have a control character.
+- A malformed line, or a range whose ends are reversed, stops the script before it starts. Naming a
+  peer that isn't running, or joining one that is, stops it at that line.
+- `wait` and `delay` take at most 1,000,000,000 ticks.
