@@ -54,7 +54,7 @@ End a `join`, `range` or `nearest` with `&` to go on without waiting, so that la
 the middle of it. A name is one word, and names are ordered by their bytes. `#` starts a comment.
 
 Every peer is simulated on every tick, so join a large group on one line. Joining 10,000 peers,
-crashing a tenth, mending and searching takes about 15 seconds and 150 MB.
+crashing a tenth, mending and searching takes 10 to 15 seconds and 150 MB.
 
 ## How it works
 - **Joining.** A newcomer's seek is routed to its place in level 0. It then walks each level to find

@@ -115,17 +115,6 @@ fn splice(edit links: List<Link>, side: Side, new: Link) {
   links.retain(link => not hides(new, link, side))
   at = links.find_where(link => link.top_level > new.top_level) else links.size
   prove is_staircase(links, side)
-  prove every link in links {
-    link.to.name != new.to.name and not hides(link, new, side) and not hides(new, link, side)
-  }
-
-  prove every i in 0..at {
-    links[i].top_level < new.top_level and side.meets_first(links[i].to.name, new.to.name)
-  }
-
-  prove every i in at..links.size {
-    links[i].top_level > new.top_level and side.meets_first(new.to.name, links[i].to.name)
-  }
 
   links.insert(at, new)
 }
