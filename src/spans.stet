@@ -58,6 +58,14 @@ pub fn Span.is_empty(self) -> Bool {
   @to.is_at_most(@from)
 }
 
+pub fn Span.is_apart_from(self, other: Span) -> Bool {
+  claim if result {
+    every name: Text { not (@has(name) and other.has(name)) }
+  }
+
+  @to.is_at_most(other.from) or other.to.is_at_most(@from)
+}
+
 pub fn Span.overlap(self, other: Span) -> Span {
   claim every name: Text { result.has(name) == (@has(name) and other.has(name)) }
 
