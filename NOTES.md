@@ -28,6 +28,8 @@
 - A peer that hasn't joined yet may be missing from a complete search.
 - A peer that can't reach the entry for 200 ticks vouches only for its own name, until it's sure of
   its place again. So searches among isolated peers report the stretches between them as unsearched.
+- A peer only takes over names once nobody else has spoken for them at the entry for 220 ticks. That
+  wait starts again if the entry changes, so nothing is taken over while it keeps changing.
 - `join` and `settle` give up after 5,000 ticks, say so, and let the script go on.
 - A peer draws new bits each time it joins, and starts out connected even if its name was isolated.
 - The network loses, delays and reorders messages, but doesn't duplicate or alter them.

@@ -1,6 +1,7 @@
 // A plain model of a skip graph, and other helpers for the tests of whole networks.
 import ./network { Network }
 import ./search { Question }
+import ./spans { Cut }
 import ./tally { Answer }
 
 pub fn numbered(count: Int) -> List<Text> { List.filled_by(count, i => "p{i.zero_pad(3)}") }
@@ -20,6 +21,22 @@ pub fn ask(edit network: Network, origin: Str, question: Question) -> Answer {
     }
 
     network.wait(1)
+  }
+}
+
+// Waits, and at every tick expects that no name is in the territories of two peers that have
+// joined.
+pub fn wait_with_one_holder(edit network: Network, ticks: Int) {
+  names = network.names()
+  for _ in 0..ticks {
+    network.wait(1)
+    var below: Cut = :start
+    for name in names {
+      peer = network.peer(name)
+      if not peer.has_joined() { continue }
+      expect below.is_at_most(peer.territory.span.from)
+      below = peer.territory.span.to
+    }
   }
 }
 

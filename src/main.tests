@@ -96,6 +96,19 @@ test "peers that are cut off count as failed, and come back after a heal" with s
   )
 }
 
+// Both searches used to be complete, each with one match. Now a doesn't join until c's lease ends.
+test "two sides of a partition never both vouch for everything" with scenarios {
+  with_tool(() => {
+    script = [
+      "join c &", "wait 107", "isolate c", "wait 4", "join a &", "wait 105", "heal", "wait 8",
+      "isolate c", "wait 135", "range * * from a &", "range * * from c &",
+    ]
+
+    output = run_command("--seed 1818", input: script.join("\n")).stdout
+    expect output.contains("from c: complete") and output.contains("from a: incomplete")
+  })
+}
+
 test "a fault that never ends doesn't hold the script up" with scenarios {
   with_tool(
     () => expect_output(

@@ -8,6 +8,9 @@ pub type Neighbors = Frozen<List<Contact>>
 pub type SearchId = distinct Int
 pub data Query { id: SearchId, origin: Contact }
 
+// A lease runs from when it was asked for, so a message that's late can't make it last longer.
+pub data Lease { span: Span, since: Int }
+
 pub type Message =
   | seek(seeker: Contact)               // travels to the peer that the seeker belongs next to
   | welcome(Neighbors)                  // that peer's reply
@@ -16,8 +19,10 @@ pub type Message =
   | climb(seeker: Contact, level: Int)  // walks a level to find the seeker's neighbor above it
   | handover(to: Contact, Span)         // gives a newcomer its territory
   | handover_received
-  | ping(sent_at: Int)  // asks whether the entry can be reached
-  | pong(sent_at: Int)
+  | ping(Lease)  // asks the entry to renew the lease on a territory
+  | pong(Lease)
+  | bid(Lease)  // asks the entry for names that the sender doesn't hold
+  | grant(Lease)
   | range(Query, Span)               // one branch of a search
   | nearest(Query, target: Text)     // travels to the peer whose cell has the target
   | report(SearchId, covered: Span)  // there's nobody here but, perhaps, the sender

@@ -88,13 +88,16 @@ pub fn Network.heal(edit self) {
 
 fn Network.choose_entry(edit self) {
   var best: (Bool, Int)? = none
-  @entry = none
+  previous = @entry.take()
   for _, host in @hosts {
     rank = (host.island != mainland, host.start_order)
     if best is some(best_rank) and best_rank < rank { continue }
     best = rank
     @entry = host.peer.me()
   }
+
+  now = @now
+  if @entry != previous and @entry is some(entry) { @host(entry.name).peer.become_entry(now) }
 }
 
 // Every search has exactly one outcome, sooner or later.

@@ -1,4 +1,4 @@
-import ./helpers { expect_skip_graph, network_of, numbered }
+import ./helpers { expect_skip_graph, network_of, numbered, wait_with_one_holder }
 
 test "peers that join one at a time form a skip graph" {
   var network = Network.new(each(0..5))
@@ -164,4 +164,48 @@ test "a handover that a partition held up isn't offered again once it's out of d
   }
 
   expect network.territories() == ["(*, m)", "[m, x)", "[x, *)"]
+}
+
+// The cut-off peer is the entry during the heal, and renews its own lease where nobody can see it.
+test "a heal of a few ticks doesn't give a name two holders" {
+  var network = network_of(["c"], each(0..4))
+  network.isolate(["c"])
+  network.join("a")
+  wait_with_one_holder(edit network, 100 + 3 * each(0..30))
+  network.heal()
+  wait_with_one_holder(edit network, 7)
+  network.isolate(["c"])
+  wait_with_one_holder(edit network, 700)
+  expect network.territories() == ["(*, *)", "[c, c]"]
+}
+
+// This run and the next came from a soak, with the seeds that gave two holders.
+test "a partition that shifts doesn't give a name two holders" {
+  var network = Network.new(1657)
+  for name in ["b", "c", "d", "e"] { network.join(name) }
+  network.wait(100)
+  network.crash("c")
+  network.wait(575)
+  network.isolate(["b"])
+  wait_with_one_holder(edit network, 980)
+  network.isolate(["b", "d", "e"])
+  wait_with_one_holder(edit network, 80)
+  network.isolate(["b"])
+  wait_with_one_holder(edit network, 700)
+  expect network.territories() == ["(*, *)", "[d, d]", "[e, e]"]
+}
+
+test "a partition that comes back the other way round doesn't give a name two holders" {
+  var network = Network.new(1908)
+  for name in ["a", "b", "d", "e", "f"] { network.join(name) }
+  network.wait(395)
+  network.isolate(["a", "b", "d"])
+  wait_with_one_holder(edit network, 410)
+  network.crash("d")
+  wait_with_one_holder(edit network, 130)
+  network.heal()
+  wait_with_one_holder(edit network, 81)
+  network.isolate(["e", "f"])
+  wait_with_one_holder(edit network, 700)
+  expect network.territories() == ["(*, b)", "[b, *)", "[e, e]", "[f, f]"]
 }

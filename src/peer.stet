@@ -1,6 +1,7 @@
 // The rules that each peer follows. A peer sees only its own state, its messages and the time.
+import ./board { Board, notice_period }
 import ./links { Contact, Links, Side, shared_level }
-import ./messages { Message, Neighbors, Outbox, Query, SearchId }
+import ./messages { Lease, Message, Neighbors, Outbox, Query, SearchId }
 import ./search { Question, Search }
 import ./spans { Span }
 import ./territory { Territory }
@@ -21,21 +22,26 @@ const beats_of_patience = 3
 // After its links change, a peer climbs for several beats, since a climb may be lost or too early.
 const beats_of_climbing = 4
 
-// A peer is sure of its place once this many seeks in a row have found it there, and then takes
-// over any part of its cell that it doesn't hold. That takes longer than a checkup or the silence
-// limit, so a peer that it's skipping has time to turn up, and longer still on a lossy network.
+// A peer is sure of its place once this many seeks in a row have found it there, and may then
+// take over any part of its cell that it doesn't hold. That takes longer than a checkup or the
+// silence limit, so a peer that it's skipping has time to turn up, and longer still on a lossy
+// network.
 const confirmations_needed = 12
 
-// A peer that can't reach the entry for this long gives its territory up. The others need longer to
-// be sure of their places, so it has stopped vouching before they take the territory over.
-const lease = 10 * ticks_per_beat
+// A peer that can't reach the entry for this long gives its territory up, at its next beat.
+const lease_ticks = 10 * ticks_per_beat
 const renewal_age = 2 * ticks_per_beat
+
+// So it has stopped vouching before the entry grants those names to another.
+claim lease_ticks + ticks_per_beat <= notice_period
 
 pub type Peer {
   pub readonly links: Links,
   pub readonly territory: Territory,
   pub readonly searches: Map<SearchId, Search> = Map(),
-  reached_entry_at: Int,
+  board: Board,  // It's only used while this peer is the entry.
+  leased_at: Int,
+  doubted_at: Int,
   has_lapsed: Bool = false,
   beats: Int = 0,
   confirmations: Int = 0,
@@ -47,12 +53,22 @@ pub type Peer {
   claim every link in @links.right { not @territory.span.has(link.to.name) }
 
 pub fn Peer.founder(me: Contact, now: Int) -> Peer {
-  Peer { links: Links.new(me), territory: Territory.of(Span.everything()), reached_entry_at: now }
+  Peer { ..Peer.newcomer(me, now), territory: Territory.of(Span.everything()) }
 }
 
 pub fn Peer.newcomer(me: Contact, now: Int) -> Peer {
-  Peer { links: Links.new(me), territory: Territory.of(Span.only(me.name)), reached_entry_at: now }
+  Peer {
+    links: Links.new(me),
+    territory: Territory.of(Span.only(me.name)),
+    board: Board.new(now),
+    leased_at: now,
+    doubted_at: now,
+  }
 }
+
+// Call this when the entry address starts to lead here. Another peer has been renewing leases, if
+// only for a tick, so any bids from an earlier turn as the entry have to start again.
+pub fn Peer.become_entry(edit self, now: Int) { @board = Board.new(now) }
 
 pub fn Peer.me(self) -> read Contact { @links.owner }
 
@@ -65,11 +81,14 @@ pub fn Peer.is_in_place(self) -> Bool { @territory.span == @links.cell() }
 pub fn Peer.beat(edit self, now: Int, edit outbox: Outbox) {
   @beats += 1
   @greeted.clear()
+  @board.tidy(now)
   for id in @searches.keys() { @finish_if_over(id, now, edit outbox) }
   @drop_silent_neighbors(now)
   @keep_lease(now, edit outbox)
   @territory.resend_handovers(edit outbox)
-  if @confirmations >= confirmations_needed { @territory.hold(@links.cell(), @links, edit outbox) }
+  if @confirmations > 0 and not @is_in_place() {
+    outbox.send_to_entry(:bid(Lease { span: @links.cell(), since: now }))
+  }
 
   is_checkup = @beats % beats_per_checkup == 0
   if is_checkup or @confirmations < confirmations_needed { outbox.send_to_entry(:seek(@me())) }
@@ -94,23 +113,32 @@ fn Peer.drop_silent_neighbors(edit self, now: Int) {
   for side in Side.all {
     silent = @links.on(side).find_where(link => link.heard_at <= cutoff) else continue
     @changed_at_beat = @beats
-    if silent == 0 { @confirmations = 0 }
+    if silent == 0 { @doubt_place(now) }
   }
 
   @links.drop_silent_since(cutoff)
 }
 
+fn Peer.doubt_place(edit self, now: Int) {
+  @confirmations = 0
+  @doubted_at = now
+}
+
 fn Peer.keep_lease(edit self, now: Int, edit outbox: Outbox) {
-  age = now - @reached_entry_at
-  if age >= lease {
+  age = now - @leased_at
+  if age >= lease_ticks {
     if @has_joined() { @has_lapsed = true }
     @territory = Territory.of(Span.only(@me().name))
-    @confirmations = 0
-    outbox.send_to_entry(:ping(now))
+    @doubt_place(now)
+    @ping(now, edit outbox)
   } else {
     // Pings go faster as the lease runs out, so that mere message loss seldom ends it.
-    for _ in 0..(age - renewal_age).ceil_div(ticks_per_beat) { outbox.send_to_entry(:ping(now)) }
+    for _ in 0..(age - renewal_age).ceil_div(ticks_per_beat) { @ping(now, edit outbox) }
   }
+}
+
+fn Peer.ping(self, now: Int, edit outbox: Outbox) {
+  outbox.send_to_entry(:ping(Lease { span: @territory.span, since: now }))
 }
 
 pub fn Peer.receive(edit self, from: Contact, message: Message, now: Int, edit outbox: Outbox) {
@@ -130,8 +158,16 @@ pub fn Peer.receive(edit self, from: Contact, message: Message, now: Int, edit o
     :climb(seeker, level) => @on_climb(seeker, level, edit outbox)
     :handover(to, span) => if to == @me() { @on_handover(from, span, edit outbox) }
     :handover_received => @territory.note_receipt(from)
-    :ping(sent_at) => outbox.send(from, :pong(sent_at))
-    :pong(sent_at) => @reached_entry_at = max(@reached_entry_at, sent_at)
+    :ping(lease) => {
+      @board.note_holder(from, lease.span, now)
+      outbox.send(from, :pong(lease))
+    }
+    :pong(lease) => if lease.span.covers(@territory.span) {
+      @leased_at = max(@leased_at, lease.since)
+    }
+    // allow(slow-guard): It compares two names, to see that the span isn't empty.
+    :bid(lease) => if @board.bid(from, lease.span, now) { outbox.send(from, :grant(lease)) }
+    :grant(lease) => @on_grant(lease, now, edit outbox)
     :range(query, span) => @fan_out(query, span, now, edit outbox)
     :nearest(query, target) => @close_in(query, target, now, edit outbox)
     :report(id, covered) => @on_report(id, from, covered, now, edit outbox)
@@ -174,13 +210,23 @@ fn Peer.on_handover(edit self, from: Contact, span: Span, edit outbox: Outbox) {
   @territory.hold(span, @links, edit outbox)
 }
 
+// The board doesn't hold a peer's own pings against its bid, so it has to wait here for the lease
+// on any share that it has handed over. Handing one over always puts its place in doubt.
+fn Peer.on_grant(edit self, lease: Lease, now: Int, edit outbox: Outbox) {
+  is_sure = @confirmations >= confirmations_needed and now - @doubted_at >= notice_period
+  if not is_sure or @is_in_place() { return }
+  if lease.span != @links.cell() or now - lease.since >= lease_ticks { return }
+  @territory.hold(lease.span, @links, edit outbox)
+  @leased_at = lease.since
+}
+
 // A peer that's only been named by another is greeted, and isn't linked until it speaks for itself.
 // Otherwise neighbors would keep handing a dead peer back to each other.
 fn Peer.meet(edit self, from: Contact, neighbors: Neighbors, now: Int, edit outbox: Outbox) {
   @hear_from(from, now, edit outbox)
   for other in neighbors.value {
     if not @links.wants(other) { continue }
-    if @links.is_next_door(other.name) { @confirmations = 0 }
+    if @links.is_next_door(other.name) { @doubt_place(now) }
     @greet(other, edit outbox)
   }
 }
@@ -198,7 +244,7 @@ fn Peer.hear_from(edit self, other: Contact, now: Int, edit outbox: Outbox) {
   if was_linked or not @links.has(other) { return }
 
   @changed_at_beat = @beats
-  if @links.is_next_door(other.name) { @confirmations = 0 }
+  if @links.is_next_door(other.name) { @doubt_place(now) }
 }
 
 // The answer comes in this outbox or a later one.

@@ -14,13 +14,70 @@ test "a repeated handover doesn't bring back what was passed on" {
   offer(edit peer, me, 3)
   expect peer.territory.span.notation() == "[m, x)"
 
-  peer.beat(lease, edit outbox)
-  offer(edit peer, me, lease + 1)
+  peer.beat(lease_ticks, edit outbox)
+  offer(edit peer, me, lease_ticks + 1)
   expect not peer.has_joined()
 }
 
 test "a handover to an earlier run of the same name is ignored" {
   var peer = Peer.newcomer(contact("m", 1), 0)
   offer(edit peer, contact("m", 2), 1)
+  expect not peer.has_joined()
+}
+
+// Returns what a peer sends when it gets a message.
+fn Peer.replies(edit self, from: Contact, message: Message, now: Int) -> List<Message> {
+  var outbox = Outbox {}
+  @receive(from, message, now, edit outbox)
+  outbox.messages.map(outgoing => outgoing.message)
+}
+
+test "the entry holds a bid back after a holder's ping, or a break in its turn as the entry" {
+  var entry = Peer.founder(contact("a", 0), 0)
+  (bidder, wanted) = (contact("m", 1), Lease { span: Span.inclusive("m", none), since: 0 })
+  expect entry.replies(bidder, :bid(wanted), 0).is_empty()
+  if each(true, false) {
+    held = Lease { span: Span.inclusive("x", none), since: 0 }
+    expect entry.replies(contact("x", 2), :ping(held), 100) == [:pong(held)]
+  } else {
+    entry.become_entry(100)
+  }
+
+  expect entry.replies(bidder, :bid(wanted), 220).is_empty()
+  expect entry.replies(bidder, :bid(wanted), 440) == [:grant(wanted)]
+}
+
+// A newcomer whose only neighbor is a, which it met at tick 0 and which keeps welcoming it.
+fn welcomed(times: Int) -> Peer {
+  var peer = Peer.newcomer(contact("m", 1), 0)
+  for _ in 0..times {
+    _ = peer.replies(contact("a", 0), :welcome(Frozen.of(List<Contact>())), 0)
+  }
+
+  peer
+}
+
+fn takes_grant(welcomes: Int, high: Str?, since: Int, now: Int) -> Bool {
+  var peer = welcomed(welcomes)
+  _ = peer.replies(contact("a", 0), :grant(Lease { span: Span.inclusive("m", high), since }), now)
+  peer.has_joined()
+}
+
+test takes_grant {
+  12, none, 21, 220 => true
+  11, none, 21, 220 => false  // It isn't sure of its place.
+  12, none, 21, 219 => false  // A share that it handed over at tick 0 could still be held.
+  12, none, 20, 220 => false  // The lease has run out on the way.
+  12, "x", 21, 220  => false  // Its cell has changed since it bid.
+}
+
+test "a lease runs from when it was asked for, and a pong for fewer names doesn't renew it" {
+  var peer = welcomed(12), outbox = Outbox {}
+  entry = contact("a", 0)
+  _ = peer.replies(entry, :grant(Lease { span: Span.inclusive("m", none), since: 100 }), 220)
+  _ = peer.replies(entry, :pong(Lease { span: Span.only("m"), since: 210 }), 221)
+  peer.beat(299, edit outbox)
+  expect peer.has_joined()
+  peer.beat(300, edit outbox)
   expect not peer.has_joined()
 }

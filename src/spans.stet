@@ -58,6 +58,16 @@ pub fn Span.is_empty(self) -> Bool {
   @to.is_at_most(@from)
 }
 
+pub fn Span.covers(self, other: Span) -> Bool {
+  claim if result {
+    every name: Text {
+      if other.has(name) { @has(name) }
+    }
+  }
+
+  @from.is_at_most(other.from) and other.to.is_at_most(@to)
+}
+
 pub fn Span.is_apart_from(self, other: Span) -> Bool {
   claim if result {
     every name: Text { not (@has(name) and other.has(name)) }

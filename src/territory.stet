@@ -3,7 +3,7 @@
 // Pointers alone can't say that, since they may skip a peer while a level is broken or half built.
 // So the first peer starts with every name, and a newcomer gets its share from the peer that held
 // it. A share whose holder fails belongs to nobody, and searches report it as unsearched, until the
-// peer next to it is sure of its place and takes it over.
+// peer next to it is sure of its place, and the entry grants it the share.
 import ./links { Contact, Links }
 import ./messages { Outbox }
 import ./spans { Span }
