@@ -30,6 +30,7 @@
   its place again. So searches among isolated peers report the stretches between them as unsearched.
 - A peer only takes over names once nobody else has spoken for them at the entry for 220 ticks. That
   wait starts again if the entry changes, so nothing is taken over while it keeps changing.
+- The peers share one clock, so a lease that's handed over runs out at the same time for both.
 - `join` and `settle` give up after 5,000 ticks, say so, and let the script go on.
 - A peer draws new bits each time it joins, and starts out connected even if its name was isolated.
 - The network loses, delays and reorders messages, but doesn't duplicate or alter them.

@@ -17,7 +17,7 @@ pub type Message =
   | hello(Neighbors)                    // a heartbeat, or a greeting to a possible neighbor
   | hello_back(Neighbors)               // the reply to a hello from a peer that wasn't linked
   | climb(seeker: Contact, level: Int)  // walks a level to find the seeker's neighbor above it
-  | handover(to: Contact, Span)         // gives a newcomer its territory
+  | handover(to: Contact, Lease)        // gives a newcomer its territory, on the giver's lease
   | handover_received
   | ping(Lease)  // asks the entry to renew the lease on a territory
   | pong(Lease)

@@ -209,3 +209,29 @@ test "a partition that comes back the other way round doesn't give a name two ho
   wait_with_one_holder(edit network, 700)
   expect network.territories() == ["(*, b)", "[b, *)", "[e, e]", "[f, f]"]
 }
+
+fn is_handover(event: Event) -> Bool {
+  event is :arrival(packet) and packet.message is :handover(_, _)
+}
+
+test "a handover that arrives after its names were taken back is ignored" {
+  var network = network_of(["a"], each(0..3))
+  network.max_delay = 1
+  network.join("m")
+  network.wait(1)
+  network.max_delay = 20_000
+  network.wait(1)  // Its seek has arrived, and its share will be a long time on the way.
+  network.max_delay = usual_max_delay
+  [arrives_at] = network.calendar.filter_map((at, events) => {
+    if events.any(event => is_handover(event)) { at } else { none }
+  }) else panic("one handover is on its way")
+
+  network.isolate(["m"])
+  network.wait(600)
+  network.join("x")
+  network.wait(arrives_at - network.now - 1)
+  expect network.territories() == ["(*, x)", "[m, m]", "[x, *)"]
+  network.heal()
+  wait_with_one_holder(edit network, 600)
+  expect network.territories() == ["(*, m)", "[m, x)", "[x, *)"]
+}

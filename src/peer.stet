@@ -156,7 +156,7 @@ pub fn Peer.receive(edit self, from: Contact, message: Message, now: Int, edit o
     }
     :hello_back(neighbors) => @meet(from, neighbors, now, edit outbox)
     :climb(seeker, level) => @on_climb(seeker, level, edit outbox)
-    :handover(to, span) => if to == @me() { @on_handover(from, span, edit outbox) }
+    :handover(to, lease) => if to == @me() { @on_handover(from, lease, now, edit outbox) }
     :handover_received => @territory.note_receipt(from)
     :ping(lease) => {
       @board.note_holder(from, lease.span, now)
@@ -204,20 +204,30 @@ fn Peer.on_climb(edit self, seeker: Contact, level: Int, edit outbox: Outbox) {
 
 // Only a peer's first territory can come this way. A later handover may be a repeat, of a span that
 // this peer has since passed some of on. The same goes for one to an earlier run of its name.
-fn Peer.on_handover(edit self, from: Contact, span: Span, edit outbox: Outbox) {
+fn Peer.on_handover(edit self, from: Contact, lease: Lease, now: Int, edit outbox: Outbox) {
   outbox.send(from, :handover_received)
-  if @has_joined() or @has_lapsed or not span.has(@me().name) { return }
-  @territory.hold(span, @links, edit outbox)
+  if @has_joined() or @has_lapsed or not lease.span.has(@me().name) { return }
+  @take_lease(lease, now, edit outbox)
 }
 
 // The board doesn't hold a peer's own pings against its bid, so it has to wait here for the lease
 // on any share that it has handed over. Handing one over always puts its place in doubt.
 fn Peer.on_grant(edit self, lease: Lease, now: Int, edit outbox: Outbox) {
   is_sure = @confirmations >= confirmations_needed and now - @doubted_at >= notice_period
-  if not is_sure or @is_in_place() { return }
-  if lease.span != @links.cell() or now - lease.since >= lease_ticks { return }
-  @territory.hold(lease.span, @links, edit outbox)
+  if not is_sure or @is_in_place() or lease.span != @links.cell() { return }
+  @take_lease(lease, now, edit outbox)
+}
+
+// If the lease ran out on its way here, its names may have been granted to another since.
+fn Peer.take_lease(edit self, lease: Lease, now: Int, edit outbox: Outbox) {
+  proved require lease.span.has(@me().name)
+
+  if now - lease.since >= lease_ticks { return }
+  @territory.hold(lease, @links, edit outbox)
   @leased_at = lease.since
+
+  // A share that's passed from peer to peer has to be renewed on the way.
+  @keep_lease(now, edit outbox)
 }
 
 // A peer that's only been named by another is greeted, and isn't linked until it speaks for itself.
@@ -240,7 +250,10 @@ fn Peer.greet(edit self, other: Contact, edit outbox: Outbox) {
 fn Peer.hear_from(edit self, other: Contact, now: Int, edit outbox: Outbox) {
   was_linked = @links.has(other)
   @links.hear_from(other, now)
-  if @territory.span.has(other.name) { @territory.hold(@territory.span, @links, edit outbox) }
+  if @territory.span.has(other.name) {
+    @territory.hold(Lease { span: @territory.span, since: @leased_at }, @links, edit outbox)
+  }
+
   if was_linked or not @links.has(other) { return }
 
   @changed_at_beat = @beats

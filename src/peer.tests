@@ -2,8 +2,8 @@ import ./links { contact }
 
 fn offer(edit peer: Peer, to: Contact, now: Int) {
   var outbox = Outbox {}
-  span = Span.inclusive("m", none)
-  peer.receive(contact("a", 0), :handover(to, span), now, edit outbox)
+  lease = Lease { span: Span.inclusive("m", none), since: now }
+  peer.receive(contact("a", 0), :handover(to, lease), now, edit outbox)
 }
 
 test "a repeated handover doesn't bring back what was passed on" {
@@ -14,8 +14,8 @@ test "a repeated handover doesn't bring back what was passed on" {
   offer(edit peer, me, 3)
   expect peer.territory.span.notation() == "[m, x)"
 
-  peer.beat(lease_ticks, edit outbox)
-  offer(edit peer, me, lease_ticks + 1)
+  peer.beat(1 + lease_ticks, edit outbox)
+  offer(edit peer, me, 2 + lease_ticks)
   expect not peer.has_joined()
 }
 
@@ -79,5 +79,19 @@ test "a lease runs from when it was asked for, and a pong for fewer names doesn'
   peer.beat(299, edit outbox)
   expect peer.has_joined()
   peer.beat(300, edit outbox)
+  expect not peer.has_joined()
+}
+
+test "a share keeps the giver's lease, however new the peer that gets it" {
+  var giver = Peer.founder(contact("a", 0), 0), outbox = Outbox {}
+  me = contact("m", 1)
+  sent = giver.replies(me, :seek(me), 150)
+  handover = sent.first_where(message => message is :handover(_, _)) else panic("m gets a share")
+
+  var peer = Peer.newcomer(me, 149)
+  arrives_at = each(199, 200)
+  _ = peer.replies(giver.me(), handover, arrives_at)
+  expect peer.has_joined() == (arrives_at == 199)
+  peer.beat(200, edit outbox)
   expect not peer.has_joined()
 }

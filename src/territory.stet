@@ -5,30 +5,31 @@
 // it. A share whose holder fails belongs to nobody, and searches report it as unsearched, until the
 // peer next to it is sure of its place, and the entry grants it the share.
 import ./links { Contact, Links }
-import ./messages { Outbox }
+import ./messages { Lease, Outbox }
 import ./spans { Span }
 
-// After this many tries, one each beat, the share is left to be taken over. They have to stop
-// before anyone could have done that, or the share would have two holders.
+// After this many tries, one each beat, the share is left to be taken over. Its lease has nearly
+// run out by then.
 const handover_tries = 8
 
-data Handover { to: Contact, span: Span, tries: Int }
+data Handover { to: Contact, lease: Lease, tries: Int }
 
 pub type Territory { pub readonly span: Span, unacknowledged: List<Handover> = [] }
 
 pub fn Territory.of(span: Span) -> Territory { Territory { span } }
 
-// Becomes the part of `span` that's in the owner's cell, and hands the rest to its neighbors.
-pub fn Territory.hold(edit self, span: Span, links: Links, edit outbox: Outbox) {
+// Becomes the part of a lease that's in the owner's cell, and hands the rest to its neighbors.
+pub fn Territory.hold(edit self, lease: Lease, links: Links, edit outbox: Outbox) {
   claim every name: Text {
-    @span.has(name) == (span.has(name) and links.cell().has(name))
+    @span.has(name) == (lease.span.has(name) and links.cell().has(name))
   }
 
-  @span = span.overlap(links.cell())
-  for branch in links.divide(span) {
+  @span = lease.span.overlap(links.cell())
+  for branch in links.divide(lease.span) {
     if branch.to == links.owner { continue }
-    @unacknowledged.push(Handover { to: branch.to, span: branch.span, tries: 1 })
-    outbox.send(branch.to, :handover(branch.to, branch.span))
+    share = Lease { span: branch.span, since: lease.since }
+    @unacknowledged.push(Handover { to: branch.to, lease: share, tries: 1 })
+    outbox.send(branch.to, :handover(branch.to, share))
   }
 }
 
@@ -36,7 +37,11 @@ pub fn Territory.resend_handovers(edit self, edit outbox: Outbox) {
   @unacknowledged.retain(handover => handover.tries < handover_tries)
   for edit handover in @unacknowledged {
     handover.tries += 1
-    outbox.send(handover.to, :handover(handover.to, handover.span))
+
+    // More copies go each time, since the newcomer needs some of the lease left to renew it.
+    for _ in 0..handover.tries {
+      outbox.send(handover.to, :handover(handover.to, handover.lease))
+    }
   }
 }
 
