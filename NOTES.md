@@ -2,21 +2,25 @@
 
 ## Open questions about the spec
 - **Does a search have to account for a peer that is cut off but alive?** The others can't tell it
-  from one that crashed, and they have to mend the gap that a crash leaves. So a peer that its
-  neighbors don't hear for 160 ticks counts as failed, whether the cause is a crash, a partition,
-  heavy loss or long delays. Once the gap is mended, some 240 ticks later, searches neither list it
-  nor report its name as unsearched, until it has spliced itself back in.
+  from one that crashed, and they have to mend the gap that a crash leaves. So a peer counts as
+  failed once it has gone unheard, by the neighbor that would take its place for 160 ticks and by
+  the entry for 220, whether the cause is a crash, a partition, heavy loss or long delays. By then
+  it has given its territory up. Once the gap is mended, searches neither list it nor report its name
+  as unsearched, until it has spliced itself back in.
 - **What is the nearest name?** Names have an order but no distance. The search gives the name
   itself if a peer has it, and otherwise the closest name on each side.
 - **How does a peer find the overlay?** There is one entry address, as a DNS record would give. It
-  leads to the peer that has been running longest, preferring those that aren't cut off.
+  leads to the peer that has been running longest, preferring those that aren't cut off. A peer is
+  told when the address starts to lead to it. Rule 4 needs that, since a turn as the entry can be too
+  brief for anyone else to notice.
 
 ## Rules that must always hold
 1. Every left pointer leads to a smaller name, and every right pointer to a larger one.
 2. Results are sorted, and have no duplicates and no names outside the range.
 3. A search that loses a branch reports that branch's interval as unsearched.
 4. A search never passes over a peer in silence: one that has joined, and hasn't failed, is among
-   the matches or inside an unsearched stretch.
+   the matches or inside an unsearched stretch. Partitions that heal or shift within a few ticks
+   are no excuse. To that end, no name is ever in the territories of two peers that have joined.
 5. Once the faults stop, the peers mend every level, and searches are complete again.
 6. The same script and seed always give the same output.
 

@@ -1,6 +1,6 @@
 // Tries the rules in NOTES.md on random scripts, where searches overlap with joins and faults.
 import ./audit
-import ./helpers { ask, expect_skip_graph }
+import ./helpers { ask, expect_one_holder, expect_skip_graph }
 import ./messages { SearchId }
 import ./network { Network, Outcome, Percent, usual_max_delay }
 import ./search { Question }
@@ -20,7 +20,7 @@ table Pause | ticks: Int {
 }
 
 type Churn = join(Group) | crash(Group) | range(Letter, Letter, Letter) | nearest(Letter, Letter)
-type Step = churn(Churn) | isolate(Group) | heal | loss(Percent) | delay(Lag)
+type Step = churn(Churn) | isolate(Group) | heal | blink(Group) | loss(Percent) | delay(Lag)
 
 fn letter(n: Int) -> Text { "{Char(u8(97 + n))}" }
 
@@ -34,13 +34,23 @@ data Watched {
   high: Text,
   is_nearest: Bool,
   ever_running: List<Text>,
-  always_joined: List<Text>,
+  always_owed: List<Text>,
+}
+
+// Whether a search has to account for a running peer, as rule 4 says. It's excused only if it has
+// lost its territory after 160 ticks of faults that could have kept it from being heard.
+data Standing { is_owed: Bool = false, troubled_for: Int = 0, calm_for: Int = 0 }
+
+fn Standing.tick(edit self, has_territory: Bool, is_troubled: Bool) {
+  @calm_for = if is_troubled { 0 } else { @calm_for + 1 }
+  if is_troubled { @troubled_for += 1 }
+  if @calm_for >= 220 { @troubled_for = 0 }
+  @is_owed = has_territory or (@is_owed and @troubled_for < 160)
 }
 
 type World {
   network: Network,
-  // If a live peer can go unheard for long, it counts as failed, and a search may leave it out.
-  can_miss_peers: Bool,
+  standings: Map<Text, Standing> = Map(),
   watched: Map<SearchId, Watched> = Map(),
 }
 
@@ -49,30 +59,63 @@ fn World.act(edit self, churn: Churn) {
     :join(group) => for name in members(group) {
       if @network.is_running(name) { continue }
       @network.join(name)
+      @standings[name] = Standing { is_owed: @network.peer(name).has_joined() }
       for _, edit search in @watched { search.ever_running.push(name) }
     }
     :crash(group) => for name in members(group) {
       if @network.is_running(name) { @network.crash(name) }
-      for _, edit search in @watched { search.always_joined.retain(other => other != name) }
+      @excuse(name)
     }
     :range(origin, a, b) => @search(origin, letter(min(a, b)), letter(max(a, b)), is_nearest: false)
     :nearest(origin, target) => @search(origin, letter(target), letter(target), is_nearest: true)
   }
 }
 
+fn World.excuse(edit self, name: Str) {
+  for _, edit search in @watched { search.always_owed.retain(other => other != name) }
+}
+
+fn World.isolate(edit self, group: Group) {
+  names = members(group).filter(name => @network.is_running(name))
+  @network.isolate(names)
+}
+
 fn World.search(edit self, origin: Int, low: Str, high: Str, is_nearest: Bool) {
   running = @network.names()
   if running.is_empty() { return }
   question: Question = if is_nearest { :nearest(low) } else { :range(Span.inclusive(low, high)) }
-  always_joined = running.filter(name => @network.peer(name).has_joined())
+  always_owed = running.filter(name => @standing(name).is_owed)
   id = @network.start_search(running[origin % running.size], question)
-  @watched[id] = Watched { low, high, is_nearest, ever_running: running, always_joined }
+  @watched[id] = Watched { low, high, is_nearest, ever_running: running, always_owed }
+}
+
+fn World.standing(self, name: Str) -> edit Standing {
+  @standings.get(name) else panic("the peer has been started")
+}
+
+fn World.tick(edit self, names: [Text]) {
+  @network.wait(1)
+  for outcome in @network.take_outcomes() { @check(outcome) }
+  expect_one_holder(@network, names)
+
+  is_noisy = @network.loss > 15 or @network.max_delay > usual_max_delay
+  for name in names {
+    has_territory = @network.peer(name).has_joined()
+    is_troubled = is_noisy or not @network.can_reach_entry(name)
+    @standing(name).tick(has_territory, is_troubled)
+    if not @standing(name).is_owed {
+      @excuse(name)
+    } else if not has_territory {
+      // No search may happen to be running, so this looks at what one would be told.
+      expect names.all(other => other == name or not @network.peer(other).territory.span.has(name))
+    }
+  }
 }
 
 fn World.wait(edit self, ticks: Int) {
-  @network.wait(ticks)
-  for outcome in @network.take_outcomes() { @check(outcome) }
-  for name in @network.names() {
+  names = @network.names()
+  for _ in 0..ticks { @tick(names) }
+  for name in names {
     links = @network.peer(name).links
     expect links.left.all(link => link.to.name < name)
     expect links.right.all(link => link.to.name > name)
@@ -94,8 +137,7 @@ fn World.check(edit self, outcome: Outcome) {
   }
 
   expect matches.all(name => low <= name <= high)
-  if @can_miss_peers { return }
-  for name in search.always_joined.filter(name => low <= name <= high) {
+  for name in search.always_owed.filter(name => low <= name <= high) {
     expect matches.has(name) or answer.unsearched.any(span => span.has(name))
   }
 }
@@ -121,7 +163,7 @@ test "no search passes over a peer while others join and crash" (
   steps: List<(Churn, Pause)>,
 ) {
   set_time_limit(120s)
-  var world = World { network: Network.new(seed), can_miss_peers: false }
+  var world = World { network: Network.new(seed) }
   if is_lossy { world.network.loss = 15 }
   world.act(:join(0b1011_0110_1101))
   for (churn, pause) in steps {
@@ -133,19 +175,21 @@ test "no search passes over a peer while others join and crash" (
   world.expect_recovery()
 }
 
-test "results stay clean under any faults, and the peers mend afterward" (
+test "no search passes over a peer under any faults, and the peers mend afterward" (
   seed: u16,
   steps: List<(Step, Pause)>,
 ) {
   set_time_limit(120s)
-  var world = World { network: Network.new(seed), can_miss_peers: true }
+  var world = World { network: Network.new(seed) }
   world.act(:join(0b1011_0110_1101))
   for (step, pause) in steps {
     match step {
       :churn(churn) => world.act(churn)
-      :isolate(group) => {
-        names = members(group).filter(name => world.network.is_running(name))
-        world.network.isolate(names)
+      :isolate(group) => world.isolate(group)
+      :blink(group) => {
+        world.network.heal()
+        world.wait(7)
+        world.isolate(group)
       }
       :heal => world.network.heal()
       :loss(percent) => world.network.loss = percent

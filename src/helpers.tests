@@ -24,19 +24,22 @@ pub fn ask(edit network: Network, origin: Str, question: Question) -> Answer {
   }
 }
 
-// Waits, and at every tick expects that no name is in the territories of two peers that have
-// joined.
+// Expects that no name is in the territories of two peers that have joined. `names` is sorted.
+pub fn expect_one_holder(network: Network, names: [Text]) {
+  var below: Cut = :start
+  for name in names {
+    peer = network.peer(name)
+    if not peer.has_joined() { continue }
+    expect below.is_at_most(peer.territory.span.from)
+    below = peer.territory.span.to
+  }
+}
+
 pub fn wait_with_one_holder(edit network: Network, ticks: Int) {
   names = network.names()
   for _ in 0..ticks {
     network.wait(1)
-    var below: Cut = :start
-    for name in names {
-      peer = network.peer(name)
-      if not peer.has_joined() { continue }
-      expect below.is_at_most(peer.territory.span.from)
-      below = peer.territory.span.to
-    }
+    expect_one_holder(network, names)
   }
 }
 
