@@ -1,16 +1,17 @@
-// Tries the rules in NOTES.md on random scripts, where searches overlap with joins and faults.
+// Tries the rules in NOTES.md on random scripts, where searches overlap with joins and faults. Each
+// line goes through the script reader, and each search is judged by what's printed for it.
 import ./audit
-import ./helpers { ask, expect_one_holder, expect_skip_graph }
-import ./messages { SearchId }
-import ./network { Network, Outcome, Percent, usual_max_delay }
-import ./search { Question }
-import ./spans { Span }
+import ./helpers { expect_one_holder, expect_skip_graph }
+import ./network { Percent, usual_max_delay }
+import ./printout { Printed, Stretch, limit, read_searches }
+import ./runner { Runner }
+import ./script
 
 type Letter = Int where 0 <= it < 12
 type Group = u16  // Bit n stands for letter n.
 type Lag = Int where 1 <= it <= 300
 
-// The longer pauses end just as a failure is noticed, and just as its gap is taken over.
+// The longer pauses end just as a failure is noticed, and just before its gap is taken over.
 table Pause | ticks: Int {
   instant   | 1
   hop       | 4
@@ -28,11 +29,13 @@ fn members(group: Group) -> List<Text> {
   List.filled_by(12, n => n).filter(n => (group >> n) & 1 == 1).map(n => letter(n))
 }
 
-// What was true while one search ran.
+// What was true while one search ran. A nearest search has a target, and no limits.
 data Watched {
-  low: Text,
-  high: Text,
-  is_nearest: Bool,
+  title: Text,
+  started_at: Int,
+  origin: Text,
+  range: Stretch,
+  target: Text?,
   ever_running: List<Text>,
   always_owed: List<Text>,
 }
@@ -48,113 +51,168 @@ fn Standing.tick(edit self, has_territory: Bool, is_troubled: Bool) {
   @is_owed = has_territory or (@is_owed and @troubled_for < 160)
 }
 
-type World {
-  network: Network,
-  standings: Map<Text, Standing> = Map(),
-  watched: Map<SearchId, Watched> = Map(),
-}
+type World { runner: Runner, standings: Map<Text, Standing> = Map(), watched: List<Watched> = [] }
 
-fn World.act(edit self, churn: Churn) {
-  match churn {
-    :join(group) => for name in members(group) {
-      if @network.is_running(name) { continue }
-      @network.join(name)
-      @standings[name] = Standing { is_owed: @network.peer(name).has_joined() }
-      for _, edit search in @watched { search.ever_running.push(name) }
-    }
-    :crash(group) => for name in members(group) {
-      if @network.is_running(name) { @network.crash(name) }
-      @excuse(name)
-    }
-    :range(origin, a, b) => @search(origin, letter(min(a, b)), letter(max(a, b)), is_nearest: false)
-    :nearest(origin, target) => @search(origin, letter(target), letter(target), is_nearest: true)
-  }
-}
-
-fn World.excuse(edit self, name: Str) {
-  for _, edit search in @watched { search.always_owed.retain(other => other != name) }
-}
-
-fn World.isolate(edit self, group: Group) {
-  names = members(group).filter(name => @network.is_running(name))
-  @network.isolate(names)
-}
-
-fn World.search(edit self, origin: Int, low: Str, high: Str, is_nearest: Bool) {
-  running = @network.names()
-  if running.is_empty() { return }
-  question: Question = if is_nearest { :nearest(low) } else { :range(Span.inclusive(low, high)) }
-  always_owed = running.filter(name => @standing(name).is_owed)
-  id = @network.start_search(running[origin % running.size], question)
-  @watched[id] = Watched { low, high, is_nearest, ever_running: running, always_owed }
-}
+fn World.new(seed: Int) -> World { World { runner: Runner.new(seed) } }
 
 fn World.standing(self, name: Str) -> edit Standing {
   @standings.get(name) else panic("the peer has been started")
 }
 
-fn World.tick(edit self, names: [Text]) {
-  @network.wait(1)
-  for outcome in @network.take_outcomes() { @check(outcome) }
-  expect_one_holder(@network, names)
+// Runs a line of a script, and checks the searches that it prints.
+fn World.run(edit self, text: Str) {
+  for line in script.parse(text) { @runner.run(line) }
+  for printed in read_searches(@runner.take_output()) { @check(printed) }
+}
 
-  is_noisy = @network.loss > 15 or @network.max_delay > usual_max_delay
+fn World.running(self, group: Group) -> List<Text> {
+  members(group).filter(name => @runner.network.is_running(name))
+}
+
+fn World.act(edit self, churn: Churn) {
+  match churn {
+    :join(group) => @join(members(group).filter(name => not @runner.network.is_running(name)))
+    :crash(group) => @crash(@running(group))
+    :range(origin, a, b) => @range(origin, letter(min(a, b)), letter(max(a, b)))
+    :nearest(origin, target) =>
+      @search(origin, "nearest {letter(target)}", between(none, none), letter(target))
+  }
+}
+
+fn World.join(edit self, names: [Text]) {
+  if names.is_empty() { return }
+  @run("join {names.join(" ")} &")
   for name in names {
-    has_territory = @network.peer(name).has_joined()
-    is_troubled = is_noisy or not @network.can_reach_entry(name)
+    @standings[name] = Standing { is_owed: @runner.network.peer(name).has_joined() }
+    for edit search in @watched { search.ever_running.push(name) }
+  }
+}
+
+fn World.crash(edit self, names: [Text]) {
+  if names.is_empty() { return }
+  for name in names { @excuse(name) }
+  @run("crash {names.join(" ")}")
+  expect @watched.all(search => not names.has(search.origin))
+}
+
+fn World.excuse(edit self, name: Str) {
+  for edit search in @watched { search.always_owed.retain(other => other != name) }
+}
+
+fn World.isolate(edit self, group: Group) {
+  names = @running(group)
+  if not names.is_empty() { @run("isolate {names.join(" ")}") }
+}
+
+fn between(low: Text?, high: Text?) -> Stretch {
+  Stretch { low, has_low: low is not none, high, has_high: high is not none }
+}
+
+fn World.range(edit self, origin: Int, low: Str, high: Str) {
+  @search(origin, "range {low} {high}", between(limit(low), limit(high)), none)
+}
+
+fn World.search(edit self, origin_at: Int, command: Str, range: Stretch, target: Text?) {
+  running = @runner.network.names()
+  if running.is_empty() { return }
+  origin = running[origin_at % running.size]
+  title = "{command} from {origin}"
+  always_owed = running.filter(name => @standing(name).is_owed)
+  started_at = @runner.network.now
+  @watched.push(Watched {
+    title,
+    started_at,
+    origin,
+    range,
+    target,
+    ever_running: running,
+    always_owed,
+  })
+
+  @run("{title} &")
+}
+
+fn World.tick(edit self, names: [Text]) {
+  @run("wait 1")
+  expect_one_holder(@runner.network, names)
+
+  is_noisy = @runner.network.loss > 15 or @runner.network.max_delay > usual_max_delay
+  for name in names {
+    has_territory = @runner.network.peer(name).has_joined()
+    is_troubled = is_noisy or not @runner.network.can_reach_entry(name)
     @standing(name).tick(has_territory, is_troubled)
     if not @standing(name).is_owed {
       @excuse(name)
     } else if not has_territory {
       // No search may happen to be running, so this looks at what one would be told.
-      expect names.all(other => other == name or not @network.peer(other).territory.span.has(name))
+      expect names.count(other => @runner.network.peer(other).territory.span.has(name)) == 1
     }
   }
 }
 
 fn World.wait(edit self, ticks: Int) {
-  names = @network.names()
+  names = @runner.network.names()
   for _ in 0..ticks { @tick(names) }
   for name in names {
-    links = @network.peer(name).links
+    links = @runner.network.peer(name).links
     expect links.left.all(link => link.to.name < name)
     expect links.right.all(link => link.to.name > name)
   }
 }
 
-fn World.check(edit self, outcome: Outcome) {
-  search = @watched.swap_remove(outcome.id) else panic("a search has only one outcome")
-  answer = outcome.answer else return
-  matches = answer.matches
-  expect every at in 1..matches.size { matches[at - 1] < matches[at] }
-  expect matches.all(name => search.ever_running.has(name))
-
-  var low = copy search.low, high = copy search.high
-  if search.is_nearest {
-    low = matches.first_where(name => name <= search.low) else ""
-    high = matches.last_where(name => name >= search.high) else "z"
-    expect matches.all(name => name == low or name == high)
+fn World.check(edit self, printed: Printed) {
+  started_at = @runner.network.now - printed.took
+  at = @watched.find_where(
+    search => search.title == printed.title and search.started_at == started_at
+  )
+  search = @watched.remove(at else panic("a search is printed once, with the time that it took"))
+  if not @runner.network.is_running(search.origin) {
+    expect printed.verdict == "origin crashed"
+    expect printed.found.is_empty() and printed.unsearched == [search.range]
+    return
   }
 
-  expect matches.all(name => low <= name <= high)
-  for name in search.always_owed.filter(name => low <= name <= high) {
-    expect matches.has(name) or answer.unsearched.any(span => span.has(name))
+  expect printed.verdict == if printed.unsearched.is_empty() { "complete" } else { "incomplete" }
+  matches = printed.found.map(found => found.1)
+  expect every i in 1..matches.size { matches[i - 1] < matches[i] }
+  expect matches.all(name => search.ever_running.has(name))
+  for (label, name) in printed.found {
+    target = search.target else name
+    expect label == if name < target { "below" } else if name > target { "above" } else { "match" }
+  }
+
+  // For a nearest search, this is where a closer name would be.
+  var range = copy search.range
+  if search.target is some(target) {
+    range = between(
+      matches.first_where(name => name <= target),
+      matches.last_where(name => name >= target),
+    )
+
+    expect matches.all(name => name == range.low or name == range.high)
+  }
+
+  for name in @standings.keys() {
+    mentions =
+      matches.count(other => other == name) + printed.unsearched.count(gap => gap.has(name))
+    expect mentions <= if range.has(name) { 1 } else { 0 }
+    if range.has(name) and search.always_owed.has(name) { expect mentions == 1 }
   }
 }
 
 fn World.expect_recovery(edit self) {
-  @network.heal()
-  @network.loss = 0
-  @network.max_delay = usual_max_delay
+  @run("heal\nloss 0\ndelay {usual_max_delay}")
   @wait(1500)
   expect @watched.is_empty()
-  expect audit.is_settled(@network)
-  expect_skip_graph(@network)
+  expect audit.is_settled(@runner.network)
+  expect_skip_graph(@runner.network)
 
-  names = @network.names()
+  names = @runner.network.names()
   origin = names.last() else return
-  answer = ask(edit @network, origin, :range(Span.everything()))
-  expect answer.matches == names and answer.unsearched.is_empty()
+  for line in script.parse("range * * from {origin}") { @runner.run(line) }
+  [printed] = read_searches(@runner.take_output()) else panic("the search is printed")
+  expect printed.verdict == "complete" and printed.found.map(found => found.1) == names
+  expect printed.unsearched.is_empty()
 }
 
 test "no search passes over a peer while others join and crash" (
@@ -163,8 +221,8 @@ test "no search passes over a peer while others join and crash" (
   steps: List<(Churn, Pause)>,
 ) {
   set_time_limit(120s)
-  var world = World { network: Network.new(seed) }
-  if is_lossy { world.network.loss = 15 }
+  var world = World.new(seed)
+  if is_lossy { world.run("loss 15") }
   world.act(:join(0b1011_0110_1101))
   for (churn, pause) in steps {
     world.act(churn)
@@ -180,20 +238,20 @@ test "no search passes over a peer under any faults, and the peers mend afterwar
   steps: List<(Step, Pause)>,
 ) {
   set_time_limit(120s)
-  var world = World { network: Network.new(seed) }
+  var world = World.new(seed)
   world.act(:join(0b1011_0110_1101))
   for (step, pause) in steps {
     match step {
       :churn(churn) => world.act(churn)
       :isolate(group) => world.isolate(group)
       :blink(group) => {
-        world.network.heal()
+        world.run("heal")
         world.wait(7)
         world.isolate(group)
       }
-      :heal => world.network.heal()
-      :loss(percent) => world.network.loss = percent
-      :delay(ticks) => world.network.max_delay = ticks
+      :heal => world.run("heal")
+      :loss(percent) => world.run("loss {percent}")
+      :delay(ticks) => world.run("delay {ticks}")
     }
 
     world.act(:range(seed % 12, 1, 10))

@@ -15,7 +15,11 @@ const ticks_per_audit = 10
 
 data Asked { wanted: Wanted, origin: Text, started_at: Int }
 
-pub type Runner { network: Network, asked: Map<SearchId, Asked> = Map(), output: Text = "" }
+pub type Runner {
+  pub readonly network: Network,
+  asked: Map<SearchId, Asked> = Map(),
+  output: Text = "",
+}
 
 pub fn Runner.new(seed: Int) -> Runner { Runner { network: Network.new(seed) } }
 
