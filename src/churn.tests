@@ -7,8 +7,8 @@ import ./printout { Printed, Stretch, limit, read_searches }
 import ./runner { Runner }
 import ./script
 
-type Letter = Int where 0 <= it < 12
-type Group = u16  // Bit n stands for letter n.
+type Pick = Int where 0 <= it < 72  // It chooses a name, counting round again if there are fewer.
+type Group = u16
 type Lag = Int where 1 <= it <= 300
 
 // The longer pauses end just as a failure is noticed, and just before its gap is taken over.
@@ -20,13 +20,22 @@ table Pause | ticks: Int {
   mended    | 410
 }
 
-type Churn = join(Group) | crash(Group) | range(Letter, Letter, Letter) | nearest(Letter, Letter)
+type Churn =
+  | join(Group)
+  | crash(Group)
+  | range(Pick, low: Pick?, high: Pick?)
+  | nearest(Pick, target: Pick)
+
 type Step = churn(Churn) | isolate(Group) | heal | blink(Group) | loss(Percent) | delay(Lag)
 
-fn letter(n: Int) -> Text { "{Char(u8(97 + n))}" }
+const first_peers: Group = 0b1011_0110_1101
 
-fn members(group: Group) -> List<Text> {
-  List.filled_by(12, n => n).filter(n => (group >> n) & 1 == 1).map(n => letter(n))
+fn letters() -> List<Text> { List.filled_by(12, n => "{Char(u8(97 + n))}") }
+
+// Enough for about a dozen levels. Some begin with others, or look like the output's punctuation.
+fn crowd() -> List<Text> {
+  stems = ["(", "0", "A", "[a", "a", "ab", "from", "m", "z", "~", "é", "語"]
+  stems.flat_map(stem => ["", ")", "*", ",", ":", "]"].map(tail => "{stem}{tail}")).sorted()
 }
 
 // What was true while one search ran. A nearest search has a target, and no limits.
@@ -51,9 +60,30 @@ fn Standing.tick(edit self, has_territory: Bool, is_troubled: Bool) {
   @is_owed = has_territory or (@is_owed and @troubled_for < 160)
 }
 
-type World { runner: Runner, standings: Map<Text, Standing> = Map(), watched: List<Watched> = [] }
+// The cast is the names that a script may use, in order.
+type World {
+  cast: List<Text>,
+  runner: Runner,
+  standings: Map<Text, Standing> = Map(),
+  watched: List<Watched> = [],
+}
 
-fn World.new(seed: Int) -> World { World { runner: Runner.new(seed) } }
+fn World.new(seed: Int, cast: [Text]) -> World { World { cast, runner: Runner.new(seed) } }
+
+fn World.name(self, pick: Pick) -> Text { @cast[pick % @cast.size] }
+
+// Each of the low 12 bits stands for a twelfth of the cast. That's every twelfth name if the next
+// bit is set, and otherwise a run of neighbors.
+fn World.members(self, group: Group) -> List<Text> {
+  is_scattered = (group >> 12) & 1 == 1
+  var names = List<Text>()
+  for at, name in @cast {
+    bit = if is_scattered { at % 12 } else { at * 12 / @cast.size }
+    if (group >> bit) & 1 == 1 { names.push(name) }
+  }
+
+  names
+}
 
 fn World.standing(self, name: Str) -> edit Standing {
   @standings.get(name) else panic("the peer has been started")
@@ -66,16 +96,20 @@ fn World.run(edit self, text: Str) {
 }
 
 fn World.running(self, group: Group) -> List<Text> {
-  members(group).filter(name => @runner.network.is_running(name))
+  @members(group).filter(name => @runner.network.is_running(name))
 }
 
 fn World.act(edit self, churn: Churn) {
   match churn {
-    :join(group) => @join(members(group).filter(name => not @runner.network.is_running(name)))
+    :join(group) => @join(@members(group).filter(name => not @runner.network.is_running(name)))
     :crash(group) => @crash(@running(group))
-    :range(origin, a, b) => @range(origin, letter(min(a, b)), letter(max(a, b)))
+    :range(origin, some(a), some(b)) =>
+      @range(origin, min(@name(a), @name(b)), max(@name(a), @name(b)))
+    :range(origin, low, high) => {
+      @range(origin, low.map(at => @name(at)) else "*", high.map(at => @name(at)) else "*")
+    }
     :nearest(origin, target) =>
-      @search(origin, "nearest {letter(target)}", between(none, none), letter(target))
+      @search(origin, "nearest {@name(target)}", between(none, none), @name(target))
   }
 }
 
@@ -192,7 +226,7 @@ fn World.check(edit self, printed: Printed) {
     expect matches.all(name => name == range.low or name == range.high)
   }
 
-  for name in @standings.keys() {
+  for name in @cast {
     mentions =
       matches.count(other => other == name) + printed.unsearched.count(gap => gap.has(name))
     expect mentions <= if range.has(name) { 1 } else { 0 }
@@ -221,16 +255,41 @@ test "no search passes over a peer while others join and crash" (
   steps: List<(Churn, Pause)>,
 ) {
   set_time_limit(120s)
-  var world = World.new(seed)
+  var world = World.new(seed, letters())
   if is_lossy { world.run("loss 15") }
-  world.act(:join(0b1011_0110_1101))
+  world.act(:join(first_peers))
   for (churn, pause) in steps {
     world.act(churn)
     world.act(:range(seed % 12, 0, 11))
+    world.range(seed + 5, "*", "*")
     world.wait(pause.ticks)
   }
 
   world.expect_recovery()
+}
+
+fn World.play(edit self, steps: [(Step, Pause)], origin: Int) {
+  @act(:join(first_peers))
+  for (step, pause) in steps {
+    match step {
+      :churn(churn) => @act(churn)
+      :isolate(group) => @isolate(group)
+      :blink(group) => {
+        @run("heal")
+        @wait(7)
+        @isolate(group)
+      }
+      :heal => @run("heal")
+      :loss(percent) => @run("loss {percent}")
+      :delay(ticks) => @run("delay {ticks}")
+    }
+
+    @range(origin, @cast[1], @cast[@cast.size - 2])
+    @range(origin + 5, "*", "*")
+    @wait(pause.ticks)
+  }
+
+  @expect_recovery()
 }
 
 test "no search passes over a peer under any faults, and the peers mend afterward" (
@@ -238,25 +297,17 @@ test "no search passes over a peer under any faults, and the peers mend afterwar
   steps: List<(Step, Pause)>,
 ) {
   set_time_limit(120s)
-  var world = World.new(seed)
-  world.act(:join(0b1011_0110_1101))
-  for (step, pause) in steps {
-    match step {
-      :churn(churn) => world.act(churn)
-      :isolate(group) => world.isolate(group)
-      :blink(group) => {
-        world.run("heal")
-        world.wait(7)
-        world.isolate(group)
-      }
-      :heal => world.run("heal")
-      :loss(percent) => world.run("loss {percent}")
-      :delay(ticks) => world.run("delay {ticks}")
-    }
+  var world = World.new(seed, letters())
+  world.play(steps, seed)
+}
 
-    world.act(:range(seed % 12, 1, 10))
-    world.wait(pause.ticks)
-  }
+type FewSteps = List<(Step, Pause)> where it.size <= 12
 
-  world.expect_recovery()
+test "the rules hold for a crowd with awkward names, under any faults" (
+  seed: u16,
+  steps: FewSteps,
+) {
+  set_time_limit(120s)
+  var world = World.new(seed, crowd())
+  world.play(steps, seed)
 }

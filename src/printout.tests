@@ -42,8 +42,8 @@ pub fn read_searches(output: Str) -> List<Printed> {
 }
 
 fn read_heading(line: Str) -> Printed? {
-  (title, some(rest)) = line.cut_text(": ") else return none
-  (verdict, some(took)) = rest.cut_text(" after ") else return none
+  (title, some(rest)) = line.cut_last(':') else return none  // A name may have a colon too.
+  (verdict, some(took)) = (try rest.strip_prefix(" ")).cut_text(" after ") else return none
   Printed { title, verdict, took: try took.cut(' ').0.replace(",", "").to_int() }
 }
 
