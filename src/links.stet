@@ -1,5 +1,6 @@
 // One peer's pointers. At level n, a peer is in the list of those whose first n bits are the same
 // as its own, so level 0 has everyone, and each level above it has about half of the one below.
+import ./routes { is_onward, is_toward }
 import ./spans { Span }
 
 // A peer draws new bits each time it starts, so they also tell it from an earlier run of its name.
@@ -133,7 +134,13 @@ pub fn Links.drop_silent_since(edit self, time: Int) {
 
 // Returns the owner and its neighbors, from the largest name to the smallest.
 pub fn Links.contacts(self) -> List<Contact> {
-  claim result.size >= 1
+  claim result.size == @right.size + 1 + @left.size
+  claim every at in 0..@right.size { result[at] == @right[@right.size - 1 - at].to }
+  claim result[@right.size] == @owner
+  claim every at in 0..@left.size { result[@right.size + 1 + at] == @left[at].to }
+  claim every later in 0..result.size {
+    every earlier in 0..later { result[earlier].name > result[later].name }
+  }
 
   var contacts = List<Contact>()
   for link in reverse @right { contacts.push(link.to) }
@@ -166,9 +173,32 @@ pub fn Links.divide(self, span: Span) -> List<Branch> {
     result.count(branch => branch.span.has(name)) == if span.has(name) { 1 } else { 0 }
   }
 
+  // The owner keeps just the names in its cell, and every other branch makes progress.
+  claim every branch in result {
+    every name: Text {
+      if branch.span.has(name) { (branch.to == @owner) == @cell().has(name) }
+    }
+  }
+
+  claim every branch in result {
+    branch.to == @owner or is_onward(@owner.name, span, branch.to.name, branch.span)
+  }
+
   contacts = @contacts()
   var branches = List<Branch>(), rest = span
-  for to in contacts[..contacts.size - 1] {
+  for at, to in contacts[..contacts.size - 1] {
+    invariant rest.from == span.from and rest.to.is_at_most(span.to)
+    invariant at == 0 or rest.is_empty() or rest.to.is_at_most(:before(contacts[at - 1].name))
+    invariant every branch in branches {
+      every name: Text {
+        if branch.span.has(name) { (branch.to == @owner) == @cell().has(name) }
+      }
+    }
+
+    invariant every branch in branches {
+      branch.to == @owner or is_onward(@owner.name, span, branch.to.name, branch.span)
+    }
+
     invariant every name: Text {
       branches.count(branch => branch.span.has(name)) + (if rest.has(name) { 1 } else { 0 })
         == if span.has(name) { 1 } else { 0 }
@@ -189,12 +219,20 @@ pub fn Links.divide(self, span: Span) -> List<Branch> {
 
 // The next stop on the way to the peer whose cell has this name. It's the owner once it's there.
 pub fn Links.next_hop(self, name: Str) -> Contact {
+  claim (result == @owner) == @cell().has(name)
+  claim result == @owner or is_toward(name, @owner.name, result.name)
+
   contacts = @contacts()
   contacts.first_where(peer => peer.name <= name) else contacts[contacts.size - 1]
 }
 
 // The same, as if no peer had this name. It's none if there's nobody else.
 pub fn Links.next_hop_avoiding(self, name: Str) -> Contact? {
+  claim if result is some(next) {
+    next.name != name
+      and (next == @owner or @owner.name == name or is_toward(name, @owner.name, next.name))
+  }
+
   contacts = @contacts()
   contacts.first_where(peer => peer.name < name) else contacts.last_where(peer => peer.name > name)
 }
