@@ -2,7 +2,7 @@
 import ./board { Board, notice_period }
 import ./links { Contact, Links, Side, shared_level }
 import ./messages { Lease, Message, Neighbors, Outbox, Query, SearchId }
-import ./search { Question, Search }
+import ./search { Question, Search, is_answer, is_recorded }
 import ./spans { Span }
 import ./territory { Territory }
 
@@ -323,6 +323,28 @@ fn Peer.vouched_part(self, asked: Span) -> Span {
   asked.overlap(@territory.span)
 }
 
+// If the search is still running, the report is recorded, and is in the answer if that ends it.
+spec fn takes_report(
+  before: Map<SearchId, Search>,
+  after: Map<SearchId, Search>,
+  old_outbox: Outbox,
+  outbox: Outbox,
+  id: SearchId,
+  peer: Str,
+  covered: Span,
+) -> Bool {
+  search =
+    before.get(id) else return identical(after, before) and outbox.answers == old_outbox.answers
+  if after.get(id) is some(recorded) {
+    return is_recorded(search, recorded, peer, covered) and outbox.answers == old_outbox.answers
+  }
+
+  (answered, answer) = outbox.answers.last() else return false
+  outbox.answers.size == old_outbox.answers.size + 1 and answered == id and any recorded: Search {
+    is_recorded(search, recorded, peer, covered) and is_answer(answer, recorded)
+  }
+}
+
 fn Peer.on_report(
   edit self,
   id: SearchId,
@@ -331,12 +353,28 @@ fn Peer.on_report(
   now: Int,
   edit outbox: Outbox,
 ) {
+  claim outbox.messages == old outbox.messages
+  claim identical(self, Peer { ..old self, searches: @searches })
+  claim takes_report(old @searches, @searches, old outbox, outbox, id, from.name, covered)
+
   edit search = @searches.get(id) else return  // It came too late.
   search.record(from.name, covered, now)
   @finish_if_over(id, now, edit outbox)
 }
 
 fn Peer.finish_if_over(edit self, id: SearchId, now: Int, edit outbox: Outbox) {
+  claim outbox.messages == old outbox.messages
+  claim identical(self, Peer { ..old self, searches: @searches })
+
+  // A search is either left as it was, or ends with one answer, which is its own.
+  claim if (old @searches).get(id) is some(before) {
+    if before.is_over(now) {
+      not @searches.has(id) and outbox.answers == old outbox.answers + [(id, before.answer())]
+    } else {
+      identical(@searches, old @searches) and outbox.answers == old outbox.answers
+    }
+  }
+
   search = @searches.get(id) else panic("the search is under way")
   if not search.is_over(now) { return }
   outbox.answers.push((id, search.answer()))

@@ -10,6 +10,17 @@ pub fn search_title(wanted: Wanted, origin: Str) -> Text {
   }
 }
 
+// There's no answer if the origin crashed.
+pub fn verdict(answer: Answer?) -> Str {
+  claim (result == "complete") == (answer is some(given) and given.unsearched.size == 0)
+
+  match answer {
+    some(given) if given.unsearched.is_empty() => "complete"
+    some(_) => "incomplete"
+    none => "origin crashed"
+  }
+}
+
 pub fn answer_lines(wanted: Wanted, answer: Answer) -> Text {
   var lines = ""
   for name in answer.matches { lines.add("  {label(wanted, name)} {name}\n") }

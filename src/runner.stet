@@ -128,12 +128,7 @@ fn Runner.print_outcomes(edit self) {
 
 fn Runner.print_outcome(edit self, outcome: Outcome) {
   asked = @asked.swap_remove(outcome.id) else panic("a search has only one outcome")
-  verdict = match outcome.answer {
-    some(answer) if answer.unsearched.is_empty() => "complete"
-    some(_) => "incomplete"
-    none => "origin crashed"
-  }
-
+  verdict = report.verdict(outcome.answer)
   answer = outcome.answer
     else Answer { matches: [], unsearched: [question_for(asked.wanted).scope()] }
   took = (@network.now - asked.started_at).with_noun("tick", "ticks")

@@ -1,6 +1,6 @@
 // A search, as the peer that started it keeps it.
 import ./spans { Span }
-import ./tally { Answer, Tally }
+import ./tally { Answer, Tally, any_has, is_ascending, is_unbeaten }
 
 // A search that has had no report for this many ticks ends with what it has.
 const patience = 300
@@ -15,18 +15,43 @@ pub fn Question.scope(self) -> Span {
   }
 }
 
-pub type Search { question: Question, tally: Tally, heard_at: Int }
+pub type Search {
+  pub readonly question: Question,
+  pub readonly tally: Tally,
+  pub readonly heard_at: Int,
+}
+  claim @tally.range == @question.scope()
 
 pub fn Search.new(question: Question, now: Int) -> Search {
+  claim result.question == question and result.tally.found.is_empty()
+  claim every name: Text {
+    any_has(result.tally.unsearched, name) == question.scope().has(name)
+  }
+
   Search { question, tally: Tally.new(question.scope()), heard_at: now }
 }
 
+// A report takes just the names that it covers off the unsearched ones, and finds only its sender.
+pub spec fn is_recorded(before: Search, after: Search, peer: Str, covered: Span) -> Bool {
+  after.question == before.question and every name: Text {
+    is_found = name == peer and covered.has(name) and before.question.scope().has(name)
+    after.tally.found.has(name) == (before.tally.found.has(name) or is_found)
+      and any_has(after.tally.unsearched, name)
+        == (any_has(before.tally.unsearched, name) and not covered.has(name))
+  }
+}
+
 pub fn Search.record(edit self, peer: Str, covered: Span, now: Int) {
+  claim is_recorded(old self, self, peer, covered) and @heard_at == now
+
   @tally.record(peer, covered)
   @heard_at = now
 }
 
 pub fn Search.is_over(self, now: Int) -> Bool {
+  // It ends as soon as it's complete, and gives up no sooner or later than NOTES.md says.
+  claim result == (@answer().unsearched.is_empty() or now - @heard_at >= 300)
+
   is_complete = match @question {
     :range(_) => @tally.unsearched.is_empty()
     :nearest(target) => @tally.nearest(target).unsearched.is_empty()
@@ -35,7 +60,22 @@ pub fn Search.is_over(self, now: Int) -> Bool {
   is_complete or now - @heard_at >= patience
 }
 
+// The answer is sorted, and has all that the tally knows of the names that matter, and no others.
+pub spec fn is_answer(answer: Answer, search: Search) -> Bool {
+  is_ascending(answer.matches) and every name: Text {
+    matters = match search.question {
+      :range(span) => span.has(name)
+      :nearest(target) => is_unbeaten(search.tally.found, target, name)
+    }
+
+    answer.matches.has(name) == (matters and search.tally.found.has(name))
+      and any_has(answer.unsearched, name) == (matters and any_has(search.tally.unsearched, name))
+  }
+}
+
 pub fn Search.answer(self) -> Answer {
+  claim is_answer(result, self)
+
   match @question {
     :range(_) => @tally.answer()
     :nearest(target) => @tally.nearest(target)
