@@ -32,6 +32,11 @@ pub type Address = entry | peer(Contact)
 
 pub data Outgoing { to: Address, message: Message }
 
+// Whether this is a branch of the search that has this name in it.
+pub spec fn Outgoing.asks_about(self, query: Query, name: Str) -> Bool {
+  @message is :range(asked, span) and asked == query and span.has(name)
+}
+
 // What a peer wants done after it has handled an event.
 pub data Outbox { messages: List<Outgoing> = [], answers: List<(SearchId, Answer)> = [] }
 

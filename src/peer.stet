@@ -1,7 +1,8 @@
 // The rules that each peer follows. A peer sees only its own state, its messages and the time.
 import ./board { Board, notice_period }
 import ./links { Contact, Links, Side, shared_level }
-import ./messages { Lease, Message, Neighbors, Outbox, Query, SearchId }
+import ./messages { Lease, Message, Neighbors, Outbox, Outgoing, Query, SearchId }
+import ./routes { is_onward, is_toward }
 import ./search { Question, Search, is_answer, is_recorded }
 import ./spans { Span }
 import ./territory { Territory }
@@ -277,8 +278,50 @@ pub fn Peer.start_search(
 }
 
 fn Peer.fan_out(edit self, query: Query, span: Span, now: Int, edit outbox: Outbox) {
+  // Each name that's asked about is either passed on once, or is in the cell and reported on here.
+  claim every name: Text {
+    outbox.messages.count(sent => sent.asks_about(query, name))
+      == (old outbox.messages).count(sent => sent.asks_about(query, name))
+        + if span.has(name) and not @links.cell().has(name) { 1 } else { 0 }
+  }
+
+  claim every name: Text {
+    if span.has(name) and @links.cell().has(name) {
+      any Peer.report(query: same, asked: asked) returned _ { same == query and asked.has(name) }
+    }
+  }
+
+  // No name is both passed on and reported on, or a lost branch could look as if it was searched.
+  claim before Peer.report(asked: asked) {
+    every name: Text {
+      if asked.has(name) { span.has(name) and (old @links).cell().has(name) }
+    }
+  }
+
+  claim before Outbox.send(_, to, message) {
+    message is :report(_, _)
+      or (message is :range(_, part) and is_onward((old @links).owner.name, span, to.name, part))
+  }
+
   branches = @links.divide(span)
-  for branch in branches {
+  for at, branch in branches {
+    invariant identical(@links, old @links)
+    invariant every name: Text {
+      if @links.cell().has(name) and branches[..at].count(done => done.span.has(name)) > 0 {
+        any Peer.report(query: same, asked: asked) returned _ { same == query and asked.has(name) }
+      }
+    }
+
+    invariant every name: Text {
+      outbox.messages.count(sent => sent.asks_about(query, name))
+        == (old outbox.messages).count(sent => sent.asks_about(query, name))
+          + if @links.cell().has(name) {
+            0
+          } else {
+            branches[..at].count(done => done.span.has(name))
+          }
+    }
+
     if branch.to == @me() {
       @report(query, branch.span, now, edit outbox)
     } else {
@@ -288,6 +331,17 @@ fn Peer.fan_out(edit self, query: Query, span: Span, now: Int, edit outbox: Outb
 }
 
 fn Peer.close_in(edit self, query: Query, target: Str, now: Int, edit outbox: Outbox) {
+  // It's either passed on toward the target, or has got there and is reported on.
+  claim if @links.cell().has(target) {
+    Peer.report(query: query, asked: Span.everything()) called
+  } else {
+    Peer.report never called
+      and outbox.messages.last() is some(sent)
+      and sent.message == :nearest(query, target)
+      and sent.to is :peer(to)
+      and is_toward(target, @me().name, to.name)
+  }
+
   next = @links.next_hop(target)
   if next != @me() {
     outbox.send(next, :nearest(query, target))
@@ -304,6 +358,28 @@ fn Peer.close_in(edit self, query: Query, target: Str, now: Int, edit outbox: Ou
 
 // Reports straight to the origin, so that a relay which fails later takes no results with it.
 fn Peer.report(edit self, query: Query, asked: Span, now: Int, edit outbox: Outbox) {
+  claim identical(self, Peer { ..old self, searches: @searches })
+
+  // The origin is told of just what was asked and is in the territory, and nothing else is sent.
+  claim if @vouched_part(asked).is_empty() {
+    identical(@searches, old @searches) and outbox == old outbox
+  } else if query.origin == @me() {
+    outbox.messages == old outbox.messages
+      and takes_report(
+        old @searches,
+        @searches,
+        old outbox,
+        outbox,
+        query.id,
+        @me().name,
+        @vouched_part(asked),
+      )
+  } else {
+    outbox.messages
+      == old outbox.messages
+        + [Outgoing { to: :peer(query.origin), message: :report(query.id, @vouched_part(asked)) }]
+  }
+
   covered = @vouched_part(asked)
   if covered.is_empty() { return }
   if query.origin == @me() {
@@ -314,6 +390,10 @@ fn Peer.report(edit self, query: Query, asked: Span, now: Int, edit outbox: Outb
 }
 
 fn Peer.vouched_part(self, asked: Span) -> Span {
+  claim every name: Text {
+    result.has(name) == (asked.has(name) and @territory.span.has(name))
+  }
+
   claim result.has(@me().name) == asked.has(@me().name)
 
   // A report never tells the origin that a neighbor isn't there.
