@@ -37,6 +37,11 @@ pub spec fn Outgoing.asks_about(self, query: Query, name: Str) -> Bool {
   @message is :range(asked, span) and asked == query and span.has(name)
 }
 
+// Whether this hands a name over, on a lease that began at this time.
+pub spec fn Outgoing.hands_over(self, name: Str, since: Int) -> Bool {
+  @message is :handover(_, lease) and lease.span.has(name) and lease.since == since
+}
+
 // What a peer wants done after it has handled an event.
 pub data Outbox { messages: List<Outgoing> = [], answers: List<(SearchId, Answer)> = [] }
 

@@ -41,7 +41,7 @@ pub type Peer {
   pub readonly territory: Territory,
   pub readonly searches: Map<SearchId, Search> = Map(),
   board: Board,  // It's only used while this peer is the entry.
-  leased_at: Int,
+  pub readonly leased_at: Int,
   doubted_at: Int,
   has_lapsed: Bool = false,
   beats: Int = 0,
@@ -80,6 +80,11 @@ pub fn Peer.is_in_place(self) -> Bool { @territory.span == @links.cell() }
 
 // Call this when the peer starts, and every `ticks_per_beat` after that.
 pub fn Peer.beat(edit self, now: Int, edit outbox: Outbox) {
+  // A beat never extends a lease, and ends one that has run out.
+  claim @leased_at == old @leased_at
+  claim @territory.span
+    == if now - @leased_at >= 200 { Span.only(@me().name) } else { old @territory.span }
+
   @beats += 1
   @greeted.clear()
   @board.tidy(now)
@@ -143,6 +148,26 @@ fn Peer.ping(self, now: Int, edit outbox: Outbox) {
 }
 
 pub fn Peer.receive(edit self, from: Contact, message: Message, now: Int, edit outbox: Outbox) {
+  // A peer comes to vouch for a name only by a handover or a grant, on a lease that's still
+  // running.
+  claim every name: Text {
+    if @territory.span.has(name) and not (old @territory.span).has(name) {
+      message is :handover(_, lease) | :grant(lease)
+        and lease.span.has(name)
+        and @leased_at == lease.since
+        and now - lease.since < 200
+    }
+  }
+
+  // A lease is extended only for names that the message covers, and only to the time that it gives.
+  claim if @leased_at > old @leased_at {
+    message is :handover(_, lease) | :grant(lease) | :pong(lease)
+      and @leased_at == lease.since
+      and every name: Text {
+        if @territory.span.has(name) { lease.span.has(name) }
+      }
+  }
+
   match message {
     :seek(seeker) => @on_seek(seeker, now, edit outbox)
     :welcome(neighbors) => {

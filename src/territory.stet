@@ -24,8 +24,25 @@ pub fn Territory.hold(edit self, lease: Lease, links: Links, edit outbox: Outbox
     @span.has(name) == (lease.span.has(name) and links.cell().has(name))
   }
 
+  // Each of the other names is handed over once, on the same lease, and no name that it keeps is.
+  claim every name: Text, since: Int {
+    is_given = since == lease.since and lease.span.has(name) and not @span.has(name)
+    outbox.messages.count(sent => sent.hands_over(name, since))
+      == (old outbox.messages).count(sent => sent.hands_over(name, since))
+        + if is_given { 1 } else { 0 }
+  }
+
   @span = lease.span.overlap(links.cell())
-  for branch in links.divide(lease.span) {
+  branches = links.divide(lease.span)
+  for at, branch in branches {
+    invariant every name: Text, since: Int {
+      given = branches[..at].count(done => done.span.has(name))
+      is_due = since == lease.since and not links.cell().has(name)
+      outbox.messages.count(sent => sent.hands_over(name, since))
+        == (old outbox.messages).count(sent => sent.hands_over(name, since))
+          + if is_due { given } else { 0 }
+    }
+
     if branch.to == links.owner { continue }
     share = Lease { span: branch.span, since: lease.since }
     @unacknowledged.push(Handover { to: branch.to, lease: share, tries: 1 })
