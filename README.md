@@ -15,16 +15,16 @@ Build it with `stet build`, which writes tmp/main. Then:
     settle
     range b f
     END
-    settled after 40 ticks
-    nearest dave from ann: complete after 14 ticks
+    settled after 20 ticks
+    nearest dave from ann: complete after 12 ticks
       below dan
       above eve
-    range b f from ann: incomplete after 308 ticks
+    range b f from ann: incomplete after 313 ticks
       match bob
       match eve
       unsearched [cat, eve)
-    settled after 120 ticks
-    range b f from ann: complete after 9 ticks
+    settled after 110 ticks
+    range b f from ann: complete after 8 ticks
       match bob
       match dan
       match eve

@@ -39,6 +39,28 @@ test "a crash leaves a stretch unsearched until the peers have mended it" with s
   )
 }
 
+// The ticks change with almost any change to the protocol. When they do, update README.md too.
+test "the README's example prints just what it shows" with scenarios {
+  with_tool(() => {
+    script = [eight, "settle", "nearest dave", "crash cat", "range b f", "settle", "range b f"]
+    expect run_command("", input: script.join("\n")).stdout.lines().join("\n") == """
+      settled after 20 ticks
+      nearest dave from ann: complete after 12 ticks
+        below dan
+        above eve
+      range b f from ann: incomplete after 313 ticks
+        match bob
+        match eve
+        unsearched [cat, eve)
+      settled after 110 ticks
+      range b f from ann: complete after 8 ticks
+        match bob
+        match dan
+        match eve
+      """
+  })
+}
+
 test "a nearest search says which side each name is on" with scenarios {
   with_tool(
     () => expect_output(

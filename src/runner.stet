@@ -21,12 +21,13 @@ pub type Runner {
   output: Text = "",
 }
 
-pub fn Runner.new(seed: Int) -> Runner { Runner { network: Network.new(seed) } }
+// A run uses no ports, such as a clock or the system's randomness, so the seed decides all of it.
+pub fn Runner.new(seed: Int) -> Runner uses nothing { Runner { network: Network.new(seed) } }
 
 // Returns what the commands have printed since the last call.
 pub fn Runner.take_output(edit self) -> Text { replace(edit @output, "") }
 
-pub fn Runner.run(edit self, line: Line) {
+pub fn Runner.run(edit self, line: Line) uses nothing {
   match line.command {
     :join(names) => @join(names, line)
     :crash(names) => {
@@ -55,7 +56,7 @@ pub fn Runner.run(edit self, line: Line) {
 }
 
 // Waits for the searches that are still in the background.
-pub fn Runner.finish(edit self) {
+pub fn Runner.finish(edit self) uses nothing {
   while not @asked.is_empty() { @tick() }
 }
 

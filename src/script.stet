@@ -39,7 +39,7 @@ table Verb | usage: Str {
   show     | "show [NAME...]"
 }
 
-pub fn parse(script: [u8]) -> List<Line> {
+pub fn parse(script: [u8]) -> List<Line> uses nothing {
   var lines = List<Line>(), number = 0
   for bytes in (script.strip_prefix("\u{feff}") else script).split('\n') {
     number += 1
