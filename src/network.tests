@@ -235,3 +235,23 @@ test "a handover that arrives after its names were taken back is ignored" {
   wait_with_one_holder(edit network, 600)
   expect network.territories() == ["(*, m)", "[m, x)", "[x, *)"]
 }
+
+// Each peer hears nothing of the other, and gets an answer from the entry to all that it sends.
+test "an entry that changes between every two beats doesn't give a name two holders" {
+  var network = network_of(["c"], 1)
+  network.max_delay = 1
+  network.isolate(["c"])
+  network.wait(10)
+  network.join("a")
+  for _ in 0..40 {
+    wait_with_one_holder(edit network, ticks_per_beat / 2)
+    network.heal()
+    wait_with_one_holder(edit network, ticks_per_beat / 2)
+    network.isolate(["c"])
+  }
+
+  expect network.territories() == ["[a, a]", "(*, *)"]
+  network.heal()
+  wait_with_one_holder(edit network, 600)
+  expect network.territories() == ["(*, c)", "[c, *)"]
+}

@@ -95,3 +95,53 @@ test "a share keeps the giver's lease, however new the peer that gets it" {
   peer.beat(200, edit outbox)
   expect not peer.has_joined()
 }
+
+test "a share that's offered again keeps the lease that it had" {
+  var giver = Peer.founder(contact("a", 0), 0), outbox = Outbox {}
+  me = contact("m", 1)
+  _ = giver.replies(me, :seek(me), 10)
+  _ = giver.replies(giver.me(), :pong(Lease { span: Span.inclusive(none, "m"), since: 15 }), 16)
+  giver.beat(20, edit outbox)
+  leases = outbox.messages.filter_map(sent => {
+    if sent.message is :handover(_, lease) { lease } else { none }
+  })
+
+  expect not leases.is_empty()
+  expect leases.all(lease => lease == Lease { span: Span.inclusive("m", none), since: 0 })
+}
+
+test "a neighbor is dropped after 160 silent ticks, and no sooner" {
+  var peer = welcomed(1), outbox = Outbox {}
+  peer.beat(159, edit outbox)
+  expect peer.links.left.size == 1
+  peer.beat(160, edit outbox)
+  expect peer.links.left.is_empty()
+}
+
+test "a grant is refused for 220 ticks after the nearest neighbor changes" {
+  var peer = Peer.newcomer(contact("m", 1), 0), outbox = Outbox {}
+  (left, right, nobody) = (contact("a", 0), contact("x", 2), Frozen.of(List<Contact>()))
+  _ = peer.replies(left, :welcome(nobody), 10)
+  if each(true, false) {
+    _ = peer.replies(right, :hello(nobody), 170)
+  } else {
+    _ = peer.replies(right, :hello(nobody), 10)
+    _ = peer.replies(left, :hello(nobody), 160)
+    peer.beat(170, edit outbox)  // This drops x.
+  }
+
+  for _ in 0..12 { _ = peer.replies(left, :welcome(nobody), 171) }
+  grant: Message = :grant(Lease { span: peer.links.cell(), since: 380 })
+  _ = peer.replies(left, grant, 389)
+  expect not peer.has_joined()
+  _ = peer.replies(left, grant, 390)
+  expect peer.has_joined()
+}
+
+test "the entry forgets a bid that nobody repeats" {
+  var entry = Peer.founder(contact("a", 0), 0), outbox = Outbox {}
+  bid: Message = :bid(Lease { span: Span.inclusive("m", none), since: 0 })
+  _ = entry.replies(contact("m", 1), bid, 0)
+  entry.beat(220, edit outbox)
+  expect entry.replies(contact("m", 1), bid, 220).is_empty()
+}
