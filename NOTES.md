@@ -3,10 +3,10 @@
 ## Open questions about the spec
 - **Does a search have to account for a peer that is cut off but alive?** The others can't tell it
   from one that crashed, and they have to mend the gap that a crash leaves. So a peer counts as
-  failed once it has gone unheard, by the neighbor that would take its place for 160 ticks and by
-  the entry for 220, whether the cause is a crash, a partition, heavy loss or long delays. By then
-  it has given its territory up. Once the gap is mended, searches neither list it nor report its name
-  as unsearched, until it has spliced itself back in.
+  failed once the neighbor that would take its place hasn't heard it for 160 ticks, and the entry
+  hasn't had its ping for 220, whether the cause is a crash, a partition, heavy loss or long delays.
+  By then it has given its territory up. Once the gap is mended, some 450 ticks after it fell silent,
+  searches neither list it nor report its name as unsearched, until it has spliced itself back in.
 - **What is the nearest name?** Names have an order but no distance. The search gives the name
   itself if a peer has it, and otherwise the closest name on each side.
 - **How does a peer find the overlay?** There is one entry address, as a DNS record would give. It

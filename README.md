@@ -63,23 +63,52 @@ crashing a tenth, mending and searching takes 10 to 15 seconds and 150 MB.
   in for it, and those lists lead back to the nearest live peer (src/links.stet).
 - **Searching.** Each peer divides the range among its shortcuts, and reports on its own territory
   (src/territory.stet). Whatever nobody reports on is unsearched (src/tally.stet).
+- **Leases.** A peer keeps its territory by pinging the entry. To take over a gap, it bids for it
+  there, and any ping for those names makes the bid start again (src/board.stet).
 
 ## What's proved, and what's tested
-Proved, whatever messages arrive and in whatever order:
-- Every left pointer leads to a smaller name, and every right pointer to a larger one.
+Each proof is about one peer's step, and holds whatever messages arrive and in whatever order. None
+covers the simulated network, or several peers at once.
+
+**Pointers.** Every left pointer leads to a smaller name, and every right pointer to a larger one.
+
+**Carrying a search.**
+- A peer that's asked about a range passes each of its names on in exactly one branch, apart from
+  those in its own cell, which it reports on. No name is both passed on and reported on.
+- A report covers just the names that were asked about and are in the sender's territory. That has
+  the sender's own name, and never a neighbor's.
+- A nearest search is passed on toward its target until it reaches a peer whose cell has it.
+- Neither a branch nor that route ever comes back to a peer, even while pointers are broken.
+
+**Answers.**
 - A range search's matches are sorted, with no duplicates and no names outside the range.
-- Dividing a range among a peer's neighbors puts each of its names in exactly one branch.
 - A name in the range is unsearched exactly when no report that covers it has been recorded. So a
   lost branch is left as unsearched, and no match is inside an unsearched stretch.
 - A nearest search keeps just the closest name reported on each side, and just the unsearched
   stretches where a closer one could be.
-- A peer's territory has its own name, and never a neighbor's.
+- A report that reaches a running search is recorded, and the origin gives that tally's answer.
+- An answer is called "complete" exactly when it has no unsearched stretch.
 
-Those cover a peer's pointers, its territory and its tally of reports. Carrying a search between
-peers, reading the script and printing the answer are only tested. So are these, on random scripts
-and against a plain model of a skip graph:
-- A search never passes over a peer that has joined and hasn't failed. That rests on timeouts, so it
-  can't hold under every fault (see NOTES.md). The random tests try it with crashes, restarts and 15%
-  loss, and fixed cases try it with a partition.
-- Once the faults stop, the peers mend every level, and searches are complete again.
-- The same script and seed give the same output.
+**Leases.**
+- A peer comes to vouch for another name only by a handover or a grant whose lease is still running,
+  and it gives its territory up at the first beat after the lease ends.
+- When it shares names out, each one is either kept or handed over once, on the same lease. Sending
+  a handover again is only tested.
+- The entry's board grants a bid only if it has been open for 220 ticks, and has been told of nobody
+  else's ping or bid for those names in that time. That it's told of each one is only tested.
+
+The compiler also checks that a run uses no clock, system randomness or other input, so the script
+and the seed decide its output.
+
+These are only tested:
+- **No search passes over a peer that has joined and hasn't failed,** and no name has two holders.
+  The proofs about leases are the parts of that, but nothing proves that they add up to it. Random
+  scripts try it at every tick, on up to 72 peers, with crashes, restarts, partitions, brief heals,
+  any loss and delays of up to 300 ticks. They excuse a peer only if it has lost its territory after
+  160 ticks of being cut off, or of more than the usual delay or 15% loss.
+- **Once the faults stop, the peers mend every level,** and searches are complete again. The same
+  scripts end by comparing the pointers with a plain model of a skip graph.
+- **Reading the script, starting a search, handing each message to its rule, and printing.** The
+  random scripts go in as text, and are judged by what's printed. test/run.sh tries 2,000 peers.
+
+One thing is checked as it runs: the board panics if time goes backward or a bid has no names.
