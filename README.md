@@ -67,8 +67,8 @@ crashing a tenth, mending and searching takes 10 to 15 seconds and 150 MB.
   there, and any ping for those names makes the bid start again (src/board.stet).
 
 ## What's proved, and what's tested
-Each proof is about one peer's step, and holds whatever messages arrive and in whatever order. None
-covers the simulated network, or several peers at once.
+The proofs hold whatever messages arrive and in whatever order. Apart from the one about loops, each
+is about one peer's step, and none covers the simulated network.
 
 **Pointers.** Every left pointer leads to a smaller name, and every right pointer to a larger one.
 
