@@ -118,6 +118,17 @@ test "peers that are cut off count as failed, and come back after a heal" with s
   )
 }
 
+test "a search among peers that stay together outlasts an isolate or a heal" with scenarios {
+  with_tool(() => {
+    search = "range c d from c &"
+    script = each("{search}\nisolate c d", "isolate c d\n{search}\nheal")
+    expect_output(
+      ["join a b c d", script],
+      ["range c d from c: complete", "  match c", "  match d"],
+    )
+  })
+}
+
 // Both searches used to be complete, each with one match. Now a doesn't join until c's lease ends.
 test "two sides of a partition never both vouch for everything" with scenarios {
   with_tool(() => {
