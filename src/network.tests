@@ -1,4 +1,5 @@
 import ./helpers { expect_skip_graph, network_of, numbered, wait_with_one_holder }
+import ./spans { Span }
 
 test "peers that join one at a time form a skip graph" {
   var network = Network.new(each(0..5))
@@ -254,4 +255,48 @@ test "an entry that changes between every two beats doesn't give a name two hold
   network.heal()
   wait_with_one_holder(edit network, 600)
   expect network.territories() == ["(*, c)", "[c, *)"]
+}
+
+const quartet: List<Text> = ["a", "b", "c", "d"]
+
+type Shift = isolate([Bool; 4]) | heal
+type Pair = Int where 0 <= it < 3  // It's the position of the first of two neighbors.
+
+// Changes the partitions, and keeps track of whether that leaves a pair connected.
+fn Network.shift(edit self, shifts: [Shift], pair: Pair, edit is_connected: Bool) {
+  for shift in shifts {
+    match shift {
+      :isolate(is_named) => {
+        @isolate([0, 1, 2, 3].filter(at => is_named[at]).map(at => quartet[at]))
+        if is_named[pair] or is_named[pair + 1] {
+          is_connected = is_named[pair] and is_named[pair + 1]
+        }
+      }
+      :heal => {
+        @heal()
+        is_connected = true
+      }
+    }
+  }
+}
+
+test "a message gets through exactly when its two ends are connected as it arrives" (
+  pair: Pair,
+  earlier: List<Shift>,
+  during_question: List<Shift>,
+  during_reply: List<Shift>,
+) {
+  var network = network_of(quartet, 1), is_connected = true
+  network.max_delay = 1
+  network.shift(earlier, pair, edit is_connected)
+  _ = network.start_search(quartet[pair], :range(Span.only(quartet[pair + 1])))
+
+  network.shift(during_question, pair, edit is_connected)
+  network.wait(1)
+  was_asked = is_connected
+
+  network.shift(during_reply, pair, edit is_connected)
+  network.wait(1)
+  is_answered = not network.take_outcomes().is_empty()
+  expect is_answered == (was_asked and is_connected)
 }
