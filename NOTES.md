@@ -38,6 +38,8 @@
 - `join` and `settle` give up after 5,000 ticks, say so, and let the script go on.
 - A peer draws new bits each time it joins, and starts out connected even if its name was isolated.
 - The network loses, delays and reorders messages, but doesn't duplicate or alter them.
+- A partition stops a message only if its two ends are apart when it's due, wherever they were when
+  it was sent.
 - A name can't be `*` or `&`, begin with `#`, or have a control character.
 - A malformed line, or a range whose ends are reversed, stops the script before it starts. Naming a
   peer that isn't running, or joining one that is, stops it at that line.

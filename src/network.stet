@@ -11,11 +11,11 @@ pub type Delay = Int where 1 <= it <= 1_000_000_000
 
 pub const usual_max_delay: Delay = 5
 
-// Messages only pass between hosts on the same island.
+// A message gets through only if its two ends are on the same island when it arrives.
 const mainland = 0
 
-data Host { peer: Peer, start_order: Int, island: Int = mainland }
-data Packet { from: Contact, island: Int, to: Address, message: Message }
+data Host { peer: Peer, start_order: Int }
+data Packet { from: Contact, to: Address, message: Message }
 type Event = beat(Contact) | arrival(Packet)
 
 // There's no answer if the peer that was asked crashed first.
@@ -29,6 +29,7 @@ pub type Network {
   hosts: Map<Text, Host> = Map(),
   starts: Int = 0,
   islands: Int = 0,
+  cut_off: Map<Text, Int> = Map(),  // A name keeps its island after a crash, for its last messages.
   pub readonly entry: Contact? = none,
   calendar: Map<Int, List<Event>> = Map(),
   searches_started: Int = 0,
@@ -46,8 +47,10 @@ fn Network.host(self, name: Str) -> edit Host { @hosts.get(name) else panic("the
 
 pub fn Network.peer(self, name: Str) -> read Peer { @host(name).peer }
 
+fn Network.island(self, name: Str) -> Int { @cut_off.get(name) else mainland }
+
 pub fn Network.can_reach_entry(self, name: Str) -> Bool {
-  @entry is some(entry) and @host(entry.name).island == @host(name).island
+  @entry is some(entry) and @island(entry.name) == @island(name)
 }
 
 pub fn Network.join(edit self, name: Str) { @join_with_bits(name, @rng.next()) }
@@ -59,7 +62,8 @@ pub fn Network.join_with_bits(edit self, name: Str, bits: u64) {
   peer = if @hosts.is_empty() { Peer.founder(me, @now) } else { Peer.newcomer(me, @now) }
   @hosts[name] = Host { peer, start_order: @starts }
   @starts += 1
-  is_entry_reachable = @entry is some(entry) and @host(entry.name).island == mainland
+  _ = @cut_off.swap_remove(name)
+  is_entry_reachable = @entry is some(entry) and @island(entry.name) == mainland
   if not is_entry_reachable { @entry = me }
   @schedule(1, :beat(me))
 }
@@ -76,21 +80,23 @@ pub fn Network.crash(edit self, name: Str) {
 
 // Cuts these peers off from all the others, though not from each other.
 pub fn Network.isolate(edit self, names: [Text]) {
+  require names.all(name => @is_running(name))
+
   @islands += 1
-  for name in names { @host(name).island = @islands }
+  for name in names { @cut_off[name] = @islands }
   @choose_entry()
 }
 
 pub fn Network.heal(edit self) {
-  for _, edit host in @hosts { host.island = mainland }
+  @cut_off.clear()
   @choose_entry()
 }
 
 fn Network.choose_entry(edit self) {
   var best: (Bool, Int)? = none
   previous = @entry.take()
-  for _, host in @hosts {
-    rank = (host.island != mainland, host.start_order)
+  for name, host in @hosts {
+    rank = (@island(name) != mainland, host.start_order)
     if best is some(best_rank) and best_rank < rank { continue }
     best = rank
     @entry = host.peer.me()
@@ -107,7 +113,7 @@ pub fn Network.start_search(edit self, origin: Str, question: Question) -> Searc
   var outbox = Outbox {}
   now = @now
   @host(origin).peer.start_search(id, question, now, edit outbox)
-  @dispatch(@peer(origin).me(), @host(origin).island, edit outbox)
+  @dispatch(@peer(origin).me(), edit outbox)
   id
 }
 
@@ -134,7 +140,7 @@ fn Network.beat(edit self, who: Contact, edit outbox: Outbox) {
   edit host = @hosts.get(who.name) else return
   if host.peer.me() != who { return }  // This was the timer of a run that crashed.
   host.peer.beat(@now, edit outbox)
-  @dispatch(who, host.island, edit outbox)
+  @dispatch(who, edit outbox)
   @schedule(ticks_per_beat, :beat(who))
 }
 
@@ -144,19 +150,19 @@ fn Network.deliver(edit self, packet: Packet, edit outbox: Outbox) {
     :peer(peer) => peer
   }
 
+  if @island(packet.from.name) != @island(to.name) { return }
   edit host = @hosts.get(to.name) else return
-  if host.island != packet.island { return }
   host.peer.receive(packet.from, packet.message, @now, edit outbox)
   me = host.peer.me()
-  @dispatch(me, packet.island, edit outbox)
+  @dispatch(me, edit outbox)
 }
 
 // Empties a peer's outbox onto the network.
-fn Network.dispatch(edit self, from: Contact, island: Int, edit outbox: Outbox) {
+fn Network.dispatch(edit self, from: Contact, edit outbox: Outbox) {
   for (id, answer) in replace(edit outbox.answers, []) { @outcomes.push(Outcome { id, answer }) }
   while outbox.messages.pop() is some(outgoing) {
     if @rng.below(100) < @loss { continue }
-    packet = Packet { from, island, to: outgoing.to, message: outgoing.message }
+    packet = Packet { from, to: outgoing.to, message: outgoing.message }
     @schedule(@rng.between(1, @max_delay), :arrival(packet))
   }
 }
