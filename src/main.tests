@@ -142,6 +142,29 @@ test "two sides of a partition never both vouch for everything" with scenarios {
   })
 }
 
+test "a search after settle is complete, even if a fault had only just ended" with scenarios {
+  with_tool(() => {
+    fault = each(
+      "join b &\nwait 1\ncrash b",               // Its seek is still on the way.
+      "isolate c\nwait {each(160..170)}\nheal",  // It's about to be dropped for its silence.
+    )
+
+    expect_output(
+      ["join a c", fault, "settle", "wait 10", "range * *"],
+      ["settled", "range * * from a: complete", "  match a", "  match c"],
+    )
+  })
+}
+
+test "settle doesn't end just before a lease does" with scenarios {
+  with_tool(
+    () => expect_output(
+      ["join a", "loss 100", "wait 190", "loss 0", "settle", "wait 30", "range * *"],
+      ["settled", "range * * from a: complete", "  match a"],
+    )
+  )
+}
+
 test "a fault that never ends doesn't hold the script up" with scenarios {
   with_tool(
     () => expect_output(
