@@ -36,6 +36,9 @@
   wait starts again if the entry changes, so nothing is taken over while it keeps changing.
 - The peers share one clock, so a lease that's handed over runs out at the same time for both.
 - `join` and `settle` give up after 5,000 ticks, say so, and let the script go on.
+- `settle` also waits while a link or a lease is within 30 ticks of running out, or a message that
+  speaks for a failed peer is due within 5,000 ticks. So with no loss and the usual delay, what has
+  settled stays that way until the next fault or join, or until a still later message arrives.
 - A peer draws new bits each time it joins, and starts out connected even if its name was isolated.
 - The network loses, delays and reorders messages, but doesn't duplicate or alter them.
 - A partition stops a message only if its two ends are apart when it's due, wherever they were when

@@ -53,6 +53,20 @@ pub fn Network.can_reach_entry(self, name: Str) -> Bool {
   @entry is some(entry) and @island(entry.name) == @island(name)
 }
 
+// Whether a message that's due by then will speak for a peer that has crashed or been cut off. The
+// peers that can reach the entry would take it for a sign of life.
+pub fn Network.has_stray_message(self, due_by: Int) -> Bool {
+  @calendar.any((due_at, events) => due_at <= due_by and events.any(event => @is_stray(event)))
+}
+
+fn Network.is_stray(self, event: Event) -> Bool {
+  :arrival(packet) = event else return false
+  if not @can_reach_entry(packet.from.name) { return false }
+  speaker = if packet.message is :seek(seeker) { seeker } else { packet.from }
+  has_crashed = not @is_running(speaker.name) or @peer(speaker.name).me() != speaker
+  has_crashed or not @can_reach_entry(speaker.name)
+}
+
 pub fn Network.join(edit self, name: Str) { @join_with_bits(name, @rng.next()) }
 
 pub fn Network.join_with_bits(edit self, name: Str, bits: u64) {

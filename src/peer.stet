@@ -78,6 +78,12 @@ pub fn Peer.has_joined(self) -> Bool { @territory.span != Span.only(@me().name) 
 // Whether it can vouch for every name that its pointers would lead to it.
 pub fn Peer.is_in_place(self) -> Bool { @territory.span == @links.cell() }
 
+// Whether it would keep its lease and all its neighbors, if it heard nothing more until then.
+pub fn Peer.can_last_until(self, time: Int) -> Bool {
+  time - @leased_at < lease_ticks
+    and Side.all.all(side => @links.on(side).all(link => time - link.heard_at < silence_limit))
+}
+
 // Call this when the peer starts, and every `ticks_per_beat` after that.
 pub fn Peer.beat(edit self, now: Int, edit outbox: Outbox) {
   // A beat never extends a lease, and ends one that has run out.
