@@ -94,8 +94,8 @@ is about one peer's step, and none covers the simulated network.
   and it gives its territory up at the first beat after the lease ends.
 - When it shares names out, each one is either kept or handed over once, on the same lease. Sending
   a handover again is only tested.
-- The entry's board grants a bid only if it has been open for 220 ticks, and has been told of nobody
-  else's ping or bid for those names in that time. That it's told of each one is only tested.
+- The entry's board grants a bid only if it has been open for 220 ticks, and nobody else's ping or
+  bid for those names has reached that peer in that time.
 
 The compiler also checks that a run uses no clock, system randomness or other input, so the script
 and the seed decide its output.

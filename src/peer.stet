@@ -1,5 +1,5 @@
 // The rules that each peer follows. A peer sees only its own state, its messages and the time.
-import ./board { Board, notice_period }
+import ./board { Board, Word, notice_period }
 import ./links { Contact, Links, Side, shared_level }
 import ./messages { Lease, Message, Neighbors, Outbox, Outgoing, Query, SearchId }
 import ./routes { is_onward, is_toward }
@@ -69,7 +69,11 @@ pub fn Peer.newcomer(me: Contact, now: Int) -> Peer {
 
 // Call this when the entry address starts to lead here. Another peer has been renewing leases, if
 // only for a tick, so any bids from an earlier turn as the entry have to start again.
-pub fn Peer.become_entry(edit self, now: Int) { @board = Board.new(now) }
+pub fn Peer.become_entry(edit self, now: Int) {
+  claim identical(self, Peer { ..old self, board: @board }) and @board.opened_at == now
+
+  @board = Board.new(now)
+}
 
 pub fn Peer.me(self) -> read Contact { @links.owner }
 
@@ -174,6 +178,11 @@ pub fn Peer.receive(edit self, from: Contact, message: Message, now: Int, edit o
       }
   }
 
+  // The board is told of every ping and bid.
+  claim if message is :ping(lease) | :bid(lease) {
+    @board.heard == (old @board).heard + [Word { from, span: lease.span, at: now }]
+  }
+
   match message {
     :seek(seeker) => @on_seek(seeker, now, edit outbox)
     :welcome(neighbors) => {
@@ -253,6 +262,7 @@ fn Peer.on_grant(edit self, lease: Lease, now: Int, edit outbox: Outbox) {
 // If the lease ran out on its way here, its names may have been granted to another since.
 fn Peer.take_lease(edit self, lease: Lease, now: Int, edit outbox: Outbox) {
   proved require lease.span.has(@me().name)
+  claim before Territory.hold(lease: held) { held == lease }
 
   if now - lease.since >= lease_ticks { return }
   @territory.hold(lease, @links, edit outbox)
@@ -280,6 +290,11 @@ fn Peer.greet(edit self, other: Contact, edit outbox: Outbox) {
 }
 
 fn Peer.hear_from(edit self, other: Contact, now: Int, edit outbox: Outbox) {
+  // A peer shares out only the names that it holds, and for no longer than it holds them.
+  claim before Territory.hold(lease: lease) {
+    lease == Lease { span: old @territory.span, since: old @leased_at }
+  }
+
   was_linked = @links.has(other)
   @links.hear_from(other, now)
   if @territory.span.has(other.name) {
@@ -300,6 +315,8 @@ pub fn Peer.start_search(
   now: Int,
   edit outbox: Outbox,
 ) {
+  claim @territory.span == old @territory.span and @leased_at == old @leased_at
+
   @searches[id] = Search.new(question, now)
   query = Query { id, origin: @me() }
   match question {
