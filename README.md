@@ -104,8 +104,8 @@ These are only tested:
 - **No search passes over a peer that has joined and hasn't failed,** and no name has two holders.
   The proofs about leases are the parts of that, but nothing proves that they add up to it. Random
   scripts try it at every tick, on up to 72 peers, with crashes, restarts, partitions, brief heals,
-  any loss and delays of up to 300 ticks. They excuse a peer only if it has lost its territory after
-  160 ticks of being cut off, or of more than the usual delay or 15% loss.
+  any loss and delays of up to 3,000 ticks. They excuse a peer only if it has lost its territory
+  after 160 ticks of being cut off, or of more than the usual delay or 15% loss.
 - **Once the faults stop, the peers mend every level,** and searches are complete again. The same
   scripts end by comparing the pointers with a plain model of a skip graph.
 - **Reading the script, starting a search, handing each message to its rule, and printing.** The

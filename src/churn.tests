@@ -10,6 +10,7 @@ import ./script
 type Pick = Int where 0 <= it < 72  // It chooses a name, counting round again if there are fewer.
 type Group = u16
 type Lag = Int where 1 <= it <= 300
+type Stall = Int where 300 < it <= 3000  // Long enough for a message to outlive a takeover.
 
 // The longer pauses end just as a failure is noticed, and just before its gap is taken over.
 table Pause | ticks: Int {
@@ -26,7 +27,14 @@ type Churn =
   | range(Pick, low: Pick?, high: Pick?)
   | nearest(Pick, target: Pick)
 
-type Step = churn(Churn) | isolate(Group) | heal | blink(Group) | loss(Percent) | delay(Lag)
+type Step =
+  | churn(Churn)
+  | isolate(Group)
+  | heal
+  | blink(Group)
+  | loss(Percent)
+  | delay(Lag)
+  | stall(Stall)
 
 const first_peers: Group = 0b1011_0110_1101
 
@@ -66,6 +74,7 @@ type World {
   runner: Runner,
   standings: Map<Text, Standing> = Map(),
   watched: List<Watched> = [],
+  longest_stall: Int = 0,
 }
 
 fn World.new(seed: Int, cast: [Text]) -> World { World { cast, runner: Runner.new(seed) } }
@@ -236,6 +245,7 @@ fn World.check(edit self, printed: Printed) {
 
 fn World.expect_recovery(edit self) {
   @run("heal\nloss 0\ndelay {usual_max_delay}")
+  @wait(@longest_stall)  // That fault isn't over until its last message has arrived.
   @wait(1500)
   expect @watched.is_empty()
   expect audit.is_settled(@runner.network)
@@ -282,6 +292,10 @@ fn World.play(edit self, steps: [(Step, Pause)], origin: Int) {
       :heal => @run("heal")
       :loss(percent) => @run("loss {percent}")
       :delay(ticks) => @run("delay {ticks}")
+      :stall(ticks) => {
+        @run("delay {ticks}")
+        @longest_stall = max(@longest_stall, ticks)
+      }
     }
 
     @range(origin, @cast[1], @cast[@cast.size - 2])
