@@ -45,7 +45,7 @@ It exits with 1 for a mistake in the script, 2 for a bad option or file, and 3 i
 | `loss PERCENT` | Loses this share of messages from now on. It starts at 0. |
 | `delay TICKS` | Has each message take from 1 to this many ticks. It starts at 5. |
 | `wait TICKS` | Lets time pass. |
-| `settle` | Waits until the peers that aren't cut off have mended every level. |
+| `settle` | Waits until the peers that aren't cut off have mended every level, and no earlier fault is about to undo that. |
 | `range LOW HIGH [from NAME]` | Finds the peers from LOW to HIGH, including both. Either may be `*`. |
 | `nearest NAME [from NAME]` | Finds that peer, or else the closest one below it and above it. |
 | `show [NAME...]` | Prints these peers' pointers at each level, or everyone's. |
@@ -107,7 +107,9 @@ These are only tested:
   any loss and delays of up to 3,000 ticks. They excuse a peer only if it has lost its territory
   after 160 ticks of being cut off, or of more than the usual delay or 15% loss.
 - **Once the faults stop, the peers mend every level,** and searches are complete again. The same
-  scripts end by comparing the pointers with a plain model of a skip graph.
+  scripts end by comparing the pointers with a plain model of a skip graph. Another test
+  checks that nothing changes once they count as settled.
+- **A partition stops just the messages that would cross it.**
 - **Reading the script, starting a search, handing each message to its rule, and printing.** The
   random scripts go in as text, and are judged by what's printed. test/run.sh tries 2,000 peers.
 
