@@ -1,29 +1,7 @@
 # Notes
 
 ## Open questions about the spec
-- **Does a search have to account for a peer that is cut off but alive?** The others can't tell it
-  from one that crashed, and they have to mend the gap that a crash leaves. So a peer counts as
-  failed once the neighbor that would take its place hasn't heard it for 160 ticks, and the entry
-  hasn't had its ping for 220, whether the cause is a crash, a partition, heavy loss or long delays.
-  By then it has given its territory up. Once the gap is mended, some 450 ticks after it fell silent,
-  searches neither list it nor report its name as unsearched, until it has spliced itself back in.
-  So a search straight after a `heal` can be "complete" without it. The alternative is never to take
-  a gap over, which would leave a stretch unsearched after every crash.
-- **What is the nearest name?** Names have an order but no distance. The search gives the name
-  itself if a peer has it, and otherwise the closest name on each side.
-- **How does a peer find the overlay?** There is one entry address, as a DNS record would give. It
-  leads to the peer that has been running longest, preferring those that aren't cut off. A peer is
-  told when the address starts to lead to it. Rule 4 needs that, since a turn as the entry can be too
-  brief for anyone else to notice.
-- **How slow may the network be?** The peers' timers are fixed, and don't grow with `delay`. With 200
-  peers and no loss, a far `nearest` often gives up at `delay 80`, since nobody reports on its way,
-  and nothing settles at `delay 150`. Timers that grew with it would also notice crashes later.
-- **How quickly must a gap mend while loss lasts?** A peer needs 12 seeks to get through first. With
-  150 peers, that can take 1,000 to 2,000 ticks at 15% loss, and over 5,000 at 30%. Searches report
-  the gap meanwhile. Asking for fewer would be quicker, but likelier to write off a live peer.
-- **Should a very late message count as a sign of life?** It does. After `delay 10000`, a crashed
-  peer's old messages can keep its stretch unsearched for that long. Ignoring them would mend it
-  sooner, but would also write off peers that are only slow.
+None.
 
 ## Rules that must always hold
 1. Every left pointer leads to a smaller name, and every right pointer to a larger one.
@@ -34,12 +12,41 @@
    are no excuse. To that end, no name is ever in the territories of two peers that have joined.
 5. Once the faults stop, the peers mend every level, and searches are complete again.
 6. The same script and seed always give the same output.
+7. A search with `within` is printed exactly once, and never later than its deadline.
+8. Asking again never loses ground. While a search stays at one origin, no name goes back to being
+   unsearched, and a range search drops no match.
+9. Rules 2 and 4 hold however many tries a search takes. It has to account for the peers that had
+   joined when it first began.
 
 ## Other rules
-- A search is never retried. It ends when it has covered its range, or about 300 ticks after its last
-  report. It starts at the entry, unless it says `from`.
-- If a search's origin crashes, its whole range is printed as unsearched.
-- Searches are printed in the order that they end, and the script's end waits for them all.
+- A search starts at the entry, unless it says `from`, and ends on the tick that it's complete.
+- Without `within`, it's never retried, and gives up about 300 ticks after its last report.
+- With `within`, it asks again at 50, 100, 150... ticks after it began: a range search about the
+  stretches that are still unsearched, and a nearest search for its target. Silence doesn't end it.
+- Reports from every try count, however late. A match stays though that peer crashes afterward,
+  unless a nearest search finds a closer one.
+- A search runs out exactly `within` ticks after it began. That tick's reports count, and so does
+  what the origin itself can vouch for, if a try is due then.
+- If a search's origin crashes, its whole range is printed as unsearched. But one with `within` and
+  no `from` moves to the entry, if there's one once the whole `crash` line is done. It starts afresh
+  there at once, on its first timetable, and is printed with its last origin. Only a crash moves it.
+- Searches are printed in the order that they end, and the script's end waits for them all. Those
+  whose deadlines fall on one tick are printed in the order that they began, after any that the
+  tick's reports complete, and any without `within` that give up then.
+- Names have an order but no distance. So `nearest` gives the name itself if a peer has it, and
+  otherwise the closest name on each side.
+- There is one entry address, as a DNS record would give. It leads to the peer that has been running
+  longest, preferring those that aren't cut off. A peer is told when it starts to lead there.
+- A peer counts as failed once the neighbor that would take its place hasn't heard it for 160 ticks,
+  and the entry hasn't had its ping for 220, whether the cause is a crash, a partition, heavy loss or
+  long delays. Once the gap is mended, some 450 ticks after it fell silent, no search lists it or
+  reports its name as unsearched, with or without `within`, until it has spliced itself back in.
+- The peers' timers are fixed, and don't grow with `delay`.
+- A peer needs 12 seeks in a row to find it in place before it takes a gap over, however long loss
+  makes that take. With 150 peers, it can be 1,000 to 2,000 ticks at 15% loss, and over 5,000 at
+  30%. Searches report the gap meanwhile.
+- A message counts as a sign of life however late it is. After `delay 10000`, a crashed peer's old
+  messages can keep its stretch unsearched for that long.
 - A peer that hasn't joined yet may be missing from a complete search.
 - A peer that can't reach the entry for 200 ticks vouches only for its own name, until it's sure of
   its place again. So searches among isolated peers report the stretches between them as unsearched.
@@ -59,4 +66,4 @@
 - A name can't be `*` or `&`, begin with `#`, or have a control character.
 - A malformed line, or a range whose ends are reversed, stops the script before it starts. Naming a
   peer that isn't running, or joining one that is, stops it at that line.
-- `wait` and `delay` take at most 1,000,000,000 ticks.
+- `wait`, `delay` and `within` take at most 1,000,000,000 ticks.
