@@ -1,4 +1,6 @@
 // A plain model of a skip graph, and other helpers for the tests of whole networks.
+import ./deadline { Deadline }
+import ./messages { SearchId }
 import ./network { Network }
 import ./search { Question }
 import ./spans { Cut }
@@ -13,8 +15,16 @@ pub fn network_of(names: [Text], seed: Int) -> Network {
   network
 }
 
+pub fn within(network: Network, ticks: Int) -> Deadline {
+  Deadline { began_at: network.now, ends_at: network.now + ticks }
+}
+
 pub fn ask(edit network: Network, origin: Str, question: Question) -> Answer {
   id = network.start_search(origin, question)
+  wait_for_answer(edit network, id)
+}
+
+pub fn wait_for_answer(edit network: Network, id: SearchId) -> Answer {
   loop {
     for outcome in network.take_outcomes() {
       if outcome.id == id { return outcome.answer else panic("the origin is running") }

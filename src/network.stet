@@ -1,5 +1,6 @@
 // A simulated network of peers. Time passes in ticks, and all chance comes from one seed.
 import random
+import ./deadline { Deadline }
 import ./links { Contact, contact }
 import ./messages { Address, Message, Outbox, SearchId }
 import ./peer { Peer, ticks_per_beat }
@@ -16,7 +17,8 @@ const mainland = 0
 
 data Host { peer: Peer, start_order: Int }
 data Packet { from: Contact, to: Address, message: Message }
-type Event = beat(Contact) | arrival(Packet)
+data Alarm { origin: Contact, id: SearchId }
+type Event = beat(Contact) | arrival(Packet) | alarm(Alarm)
 
 // There's no answer if the peer that was asked crashed first.
 pub data Outcome { id: SearchId, answer: Answer? }
@@ -121,14 +123,27 @@ fn Network.choose_entry(edit self) {
 }
 
 // Every search has exactly one outcome, sooner or later.
-pub fn Network.start_search(edit self, origin: Str, question: Question) -> SearchId {
+pub fn Network.start_search(
+  edit self,
+  origin: Str,
+  question: Question,
+  deadline: Deadline? = none,
+) -> SearchId {
   id = SearchId(@searches_started)
   @searches_started += 1
   var outbox = Outbox {}
   now = @now
-  @host(origin).peer.start_search(id, question, now, edit outbox)
-  @dispatch(@peer(origin).me(), edit outbox)
+  @host(origin).peer.start_search(id, question, deadline, now, edit outbox)
+  me = copy @peer(origin).me()
+  @dispatch(me, edit outbox)
+  @set_alarm(Alarm { origin: me, id })
   id
+}
+
+// Only a search that has a deadline, and is still running, needs one.
+fn Network.set_alarm(edit self, alarm: Alarm) {
+  deadline = @peer(alarm.origin.name).searches.get(alarm.id)?.deadline else return
+  @schedule(deadline.next_alarm(@now) - @now, :alarm(alarm))
 }
 
 // Returns the searches that have ended since the last call.
@@ -141,13 +156,26 @@ pub fn Network.wait(edit self, ticks: Int) {
 fn Network.tick(edit self) {
   @now += 1
   events = @calendar.swap_remove(@now) else return
-  var outbox = Outbox {}
+  var outbox = Outbox {}, alarms = List<Alarm>()
   for event in take events {
     match take event {
       :beat(who) => @beat(who, edit outbox)
       :arrival(packet) => @deliver(packet, edit outbox)
+      :alarm(alarm) => alarms.push(alarm)
     }
   }
+
+  // Alarms ring last, so that this tick's reports count. The oldest search's rings first.
+  alarms.sort_by(alarm => alarm.id)
+  for alarm in alarms { @ring(alarm, edit outbox) }
+}
+
+fn Network.ring(edit self, alarm: Alarm, edit outbox: Outbox) {
+  edit host = @hosts.get(alarm.origin.name) else return
+  if host.peer.me() != alarm.origin { return }  // This was the alarm of a run that crashed.
+  host.peer.on_alarm(alarm.id, @now, edit outbox)
+  @dispatch(alarm.origin, edit outbox)
+  @set_alarm(alarm)
 }
 
 fn Network.beat(edit self, who: Contact, edit outbox: Outbox) {

@@ -1,5 +1,6 @@
 // The rules that each peer follows. A peer sees only its own state, its messages and the time.
 import ./board { Board, Word, notice_period }
+import ./deadline { Deadline }
 import ./links { Contact, Links, Side, shared_level }
 import ./messages { Lease, Message, Neighbors, Outbox, Outgoing, Query, SearchId }
 import ./routes { is_onward, is_toward }
@@ -312,15 +313,31 @@ pub fn Peer.start_search(
   edit self,
   id: SearchId,
   question: Question,
+  deadline: Deadline?,
   now: Int,
   edit outbox: Outbox,
 ) {
   claim @territory.span == old @territory.span and @leased_at == old @leased_at
 
-  @searches[id] = Search.new(question, now)
+  @searches[id] = Search.new(question, deadline, now)
+  @ask(id, now, edit outbox)
+}
+
+// Call this at each of a deadline's alarms, once that tick's messages have been received.
+pub fn Peer.on_alarm(edit self, id: SearchId, now: Int, edit outbox: Outbox) {
+  deadline = @searches.get(id)?.deadline else return  // It's already complete.
+  if deadline.is_time_to_ask_again(now) { @ask(id, now, edit outbox) }
+  if now >= deadline.ends_at and @searches.has(id) { @finish(id, edit outbox) }
+}
+
+// Every try has the same id, so a report counts whichever try it answers.
+fn Peer.ask(edit self, id: SearchId, now: Int, edit outbox: Outbox) {
+  search = @searches.get(id) else panic("the search is under way")
   query = Query { id, origin: @me() }
-  match question {
-    :range(span) => @fan_out(query, span, now, edit outbox)
+  match search.question {
+    :range(_) => for span in copy search.tally.unsearched {
+      @fan_out(query, span, now, edit outbox)
+    }
     :nearest(target) => @close_in(query, target, now, edit outbox)
   }
 }
@@ -504,7 +521,10 @@ fn Peer.finish_if_over(edit self, id: SearchId, now: Int, edit outbox: Outbox) {
   }
 
   search = @searches.get(id) else panic("the search is under way")
-  if not search.is_over(now) { return }
+  if search.is_over(now) { @finish(id, edit outbox) }
+}
+
+fn Peer.finish(edit self, id: SearchId, edit outbox: Outbox) {
+  search = @searches.swap_remove(id) else panic("the search is under way")
   outbox.answers.push((id, search.answer()))
-  _ = @searches.swap_remove(id)
 }

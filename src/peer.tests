@@ -145,3 +145,50 @@ test "the entry forgets a bid that nobody repeats" {
   entry.beat(220, edit outbox)
   expect entry.replies(contact("m", 1), bid, 220).is_empty()
 }
+
+// A peer that holds [m, x), and has begun a search at tick 7 that may run until tick 157.
+fn searching(question: Question) -> Peer {
+  var peer = Peer.newcomer(contact("m", 1), 0), outbox = Outbox {}
+  offer(edit peer, peer.me(), 1)
+  for name in ["a", "x"] {
+    _ = peer.replies(contact(name, 2), :hello(Frozen.of(List<Contact>())), 2)
+  }
+
+  peer.start_search(SearchId(0), question, Deadline { began_at: 7, ends_at: 157 }, 7, edit outbox)
+  peer
+}
+
+// Returns what a peer asks about when its search's alarm rings.
+fn Peer.asks(edit self, now: Int) -> List<Text> {
+  var outbox = Outbox {}
+  @on_alarm(SearchId(0), now, edit outbox)
+  outbox.messages.map(sent => match sent.message {
+    :range(_, span) => span.notation()
+    :nearest(_, target) => target
+    else => panic("a try sends only questions")
+  })
+}
+
+test "a range search asks again about just the stretches that are unsearched" {
+  var peer = searching(:range(Span.inclusive("b", "z")))
+  expect peer.asks(56).is_empty()
+  expect peer.asks(57) == ["[b, m)", "[x, z]"]
+
+  _ = peer.replies(contact("d", 3), :report(SearchId(0), Span.inclusive("d", "f")), 60)
+  expect peer.asks(107) == ["[b, d)", "(f, m)", "[x, z]"]
+}
+
+test "a nearest search asks again for its target, and not about all that's unsearched" {
+  var peer = searching(:nearest("c"))
+  expect peer.asks(57) == ["c"] and peer.asks(107) == ["c"]
+}
+
+test "a try that's due at the deadline still counts what the origin holds" {
+  var peer = Peer.newcomer(contact("m", 1), 0), outbox = Outbox {}
+  deadline = Deadline { began_at: 0, ends_at: 50 }
+  peer.start_search(SearchId(0), :range(Span.inclusive("m", "p")), deadline, 0, edit outbox)
+  offer(edit peer, peer.me(), 10)
+  peer.on_alarm(SearchId(0), 50, edit outbox)
+  [(_, answer)] = outbox.answers else panic("the search ends once")
+  expect answer.matches == ["m"] and answer.unsearched.is_empty()
+}

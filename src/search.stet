@@ -1,8 +1,9 @@
 // A search, as the peer that started it keeps it.
+import ./deadline { Deadline }
 import ./spans { Span }
 import ./tally { Answer, Tally, any_has, is_ascending, is_unbeaten }
 
-// A search that has had no report for this many ticks ends with what it has.
+// A search with no deadline ends with what it has once it has had no report for this many ticks.
 const patience = 300
 
 pub type Question = range(Span) | nearest(Text)
@@ -17,18 +18,21 @@ pub fn Question.scope(self) -> Span {
 
 pub type Search {
   pub readonly question: Question,
+  pub readonly deadline: Deadline?,
   pub readonly tally: Tally,
   pub readonly heard_at: Int,
 }
   claim @tally.range == @question.scope()
 
-pub fn Search.new(question: Question, now: Int) -> Search {
-  claim result.question == question and result.tally.found.is_empty()
+pub fn Search.new(question: Question, deadline: Deadline?, now: Int) -> Search {
+  claim result.question == question
+    and result.deadline == deadline
+    and result.tally.found.is_empty()
   claim every name: Text {
     any_has(result.tally.unsearched, name) == question.scope().has(name)
   }
 
-  Search { question, tally: Tally.new(question.scope()), heard_at: now }
+  Search { question, deadline, tally: Tally.new(question.scope()), heard_at: now }
 }
 
 // A report takes just the names that it covers off the unsearched ones, and finds only its sender.
@@ -48,16 +52,18 @@ pub fn Search.record(edit self, peer: Str, covered: Span, now: Int) {
   @heard_at = now
 }
 
+// A deadline isn't looked at here, since more reports may yet arrive on its tick.
 pub fn Search.is_over(self, now: Int) -> Bool {
   // It ends as soon as it's complete, and gives up no sooner or later than NOTES.md says.
-  claim result == (@answer().unsearched.is_empty() or now - @heard_at >= 300)
+  claim result
+    == (@answer().unsearched.is_empty() or (@deadline is none and now - @heard_at >= 300))
 
   is_complete = match @question {
     :range(_) => @tally.unsearched.is_empty()
     :nearest(target) => @tally.nearest(target).unsearched.is_empty()
   }
 
-  is_complete or now - @heard_at >= patience
+  is_complete or (@deadline is none and now - @heard_at >= patience)
 }
 
 // The answer is sorted, and has all that the tally knows of the names that matter, and no others.

@@ -1,4 +1,4 @@
-import ./helpers { ask, network_of, numbered }
+import ./helpers { ask, network_of, numbered, wait_for_answer, within }
 import ./network { Network }
 
 fn between(low: Str?, high: Str?) -> Question { :range(Span.inclusive(low, high)) }
@@ -122,4 +122,39 @@ test "a peer that's cut off doesn't deny one that has since joined in its old te
 
   answer = ask(edit network, "g", between("g", "h"))
   expect answer.matches == ["g", "h"] and answer.gaps() == ["(g, h)"]
+}
+
+test "a search with a deadline outlasts silence, and ends exactly on time" {
+  var network = perfect_eight()
+  network.loss = 100
+  deadline = within(network, each(1, 49, 50, 51, 300, 777))
+  id = network.start_search("d", between("b", "g"), deadline)
+  answer = wait_for_answer(edit network, id)
+  expect network.now == deadline.ends_at
+  expect answer.matches == ["d"] and answer.gaps() == ["[b, d)", "[e, g]"]
+}
+
+test "a search with a deadline is complete once a crash has been mended" {
+  var network = perfect_eight()
+  network.crash("e")
+  (question, matches): (Question, List<Text>) =
+    each((between("c", "g"), ["c", "d", "f", "g"]), (:nearest("e"), ["d", "f"]))
+  deadline = within(network, 1000)
+  id = network.start_search("a", question, deadline)
+  expect wait_for_answer(edit network, id) == Answer { matches, unsearched: [] }
+  expect network.now < deadline.ends_at
+}
+
+test "a report counts even if it comes several tries late" {
+  var network = perfect_eight()
+  network.max_delay = 1
+  id = network.start_search("a", between("b", "b"), within(network, 5000))
+
+  // The question arrives at once, its report is slow, and every later try is lost.
+  network.max_delay = 2000
+  network.wait(1)
+  network.loss = 100
+  network.wait(400)
+  expect network.take_outcomes().is_empty()
+  expect wait_for_answer(edit network, id) == Answer { matches: ["b"], unsearched: [] }
 }

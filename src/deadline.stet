@@ -1,0 +1,16 @@
+// The timetable of a search that keeps trying: when it asks again, and when it runs out.
+
+const ticks_per_try = 50
+
+pub data Deadline { began_at: Int, ends_at: Int }
+
+pub fn Deadline.is_time_to_ask_again(self, now: Int) -> Bool {
+  now > @began_at and (now - @began_at) % ticks_per_try == 0
+}
+
+// The next tick on which the search has to ask again or end.
+pub fn Deadline.next_alarm(self, now: Int) -> Int {
+  require @began_at <= now < @ends_at
+
+  min(now + ticks_per_try - (now - @began_at) % ticks_per_try, @ends_at)
+}
