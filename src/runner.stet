@@ -1,9 +1,10 @@
 // Carries out a script's commands on a simulated network.
 import ./audit
+import ./deadline { Deadline }
 import ./messages { SearchId }
 import ./network { Network, Outcome }
 import ./report
-import ./script { Line, Mistake, Wanted }
+import ./script { Line, Mistake, TimeLimit, Wanted }
 import ./search { Question }
 import ./spans { Span }
 import ./tally { Answer }
@@ -43,7 +44,7 @@ pub fn Runner.run(edit self, line: Line) uses nothing {
     :delay(ticks) => @network.max_delay = ticks
     :wait(ticks) => for _ in 0..ticks { @tick() }
     :settle => @settle()
-    :search(wanted, origin) => @search(wanted, origin, line)
+    :search(wanted, origin, within) => @search(wanted, origin, within, line)
     :show(names) => {
       @check_running(names, line)
       for name in if names.is_empty() { @network.names() } else { names } {
@@ -99,14 +100,16 @@ fn Runner.settle(edit self) {
   @output.add("settled after {waited} ticks\n")
 }
 
-fn Runner.search(edit self, wanted: Wanted, named_origin: Text?, line: Line) {
+fn Runner.search(edit self, wanted: Wanted, named_origin: Text?, within: TimeLimit?, line: Line) {
   origin = named_origin
     else @network.entry?.name
     else fail Mistake { line_number: line.number, message: "no peer is running" }
   @check_running([origin], line)
 
-  id = @network.start_search(origin, question_for(wanted))
-  @asked[id] = Asked { wanted, origin, started_at: @network.now }
+  now = @network.now
+  deadline = within.map(ticks => Deadline { began_at: now, ends_at: now + ticks })
+  id = @network.start_search(origin, question_for(wanted), deadline)
+  @asked[id] = Asked { wanted, origin, started_at: now }
   @print_outcomes()
   while not line.is_background and @asked.has(id) { @tick() }
 }

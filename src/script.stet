@@ -2,6 +2,7 @@
 import ./network { Delay, Percent }
 
 pub type Ticks = Int where 0 <= it <= 1_000_000_000
+pub type TimeLimit = Int where 1 <= it <= 1_000_000_000
 
 // An end that's none is open.
 pub type Wanted = range(low: Text?, high: Text?) | nearest(Text)
@@ -15,7 +16,7 @@ pub type Command =
   | delay(Delay)
   | wait(Ticks)
   | settle
-  | search(Wanted, origin: Text?)
+  | search(Wanted, origin: Text?, within: TimeLimit?)
   | show(List<Text>)
 
 // The script goes on without waiting for a command that's in the background.
@@ -34,8 +35,8 @@ table Verb | usage: Str {
   delay    | "delay TICKS, from 1 to 1000000000"
   wait     | "wait TICKS, from 0 to 1000000000"
   settle   | "settle"
-  range    | "range LOW HIGH [from NAME] [&]"
-  nearest  | "nearest NAME [from NAME] [&]"
+  range    | "range LOW HIGH [from NAME] [within TICKS] [&], with TICKS from 1 to 1000000000"
+  nearest  | "nearest NAME [from NAME] [within TICKS] [&], with TICKS from 1 to 1000000000"
   show     | "show [NAME...]"
 }
 
@@ -79,12 +80,26 @@ fn parse_command(verb: Verb, operands: [Str]) -> Command? {
     (:delay, [number]) => :delay(try Delay.of(try number.to_int()))
     (:wait, [number]) => :wait(try Ticks.of(try number.to_int()))
     (:settle, []) => :settle
-    (:range, [low, high]) => :search(parse_range(low, high), none)
-    (:range, [low, high, "from", origin]) => :search(parse_range(low, high), parse_name(origin))
-    (:nearest, [target]) => :search(:nearest(parse_name(target)), none)
-    (:nearest, [target, "from", origin]) =>
-      :search(:nearest(parse_name(target)), parse_name(origin))
+    (:range, [low, high, ..]) => {
+      (origin, within) = try parse_options(operands[2..])
+      :search(parse_range(low, high), origin.map(name => parse_name(name)), within)
+    }
+    (:nearest, [target, ..]) => {
+      (origin, within) = try parse_options(operands[1..])
+      :search(:nearest(parse_name(target)), origin.map(name => parse_name(name)), within)
+    }
     (:show, _) => :show(parse_names(operands))
+    else => none
+  }
+}
+
+// Reads `[from NAME] [within TICKS]`. It goes by position, since either word may also be a name.
+fn parse_options(words: [Str]) -> (Str?, TimeLimit?)? {
+  match words {
+    [] => (none, none)
+    ["from", origin] => (origin, none)
+    ["within", number] => (none, try TimeLimit.of(try number.to_int()))
+    ["from", origin, "within", number] => (origin, try TimeLimit.of(try number.to_int()))
     else => none
   }
 }

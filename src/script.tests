@@ -5,6 +5,9 @@ fn complaint(script: [u8]) -> Text {
   "none"
 }
 
+const range_form = "range LOW HIGH [from NAME] [within TICKS] [&], with TICKS from 1 to 1000000000"
+const nearest_form = "nearest NAME [from NAME] [within TICKS] [&], with TICKS from 1 to 1000000000"
+
 test "each command is read" {
   expect commands("join b a\ncrash a\nisolate b\nheal\nloss 100\ndelay 1\nwait 0\nsettle\nshow")
     == [
@@ -20,10 +23,45 @@ test "each command is read" {
     ]
 
   expect commands("range a a\nrange * from from from\nnearest é from a") == [
-    :search(:range("a", "a"), none),
-    :search(:range(none, "from"), "from"),
-    :search(:nearest("é"), "a"),
+    :search(:range("a", "a"), none, none),
+    :search(:range(none, "from"), "from", none),
+    :search(:nearest("é"), "a", none),
   ]
+}
+
+test "a search may have a time limit, and within and from are still names" {
+  cases: List<(Text, Command)> = [
+    ("range a b within 1", :search(:range("a", "b"), none, 1)),
+    ("nearest a from b within 1000000000 &", :search(:nearest("a"), "b", 1_000_000_000)),
+    ("range 5 within", :search(:range("5", "within"), none, none)),
+    ("range within within from within", :search(:range("within", "within"), "within", none)),
+    ("nearest from within 5", :search(:nearest("from"), none, 5)),
+    ("nearest within from within within 5", :search(:nearest("within"), "within", 5)),
+  ]
+
+  for (line, command) in cases { expect commands(line) == [command] }
+}
+
+test "a bad time limit, or one in the wrong place, is answered with the form" {
+  tail = each(
+    "within 0",
+    "within -1",
+    "within 1000000001",
+    "within 99999999999999999999",
+    "within 1.5",
+    "within soon",
+    "within",
+    "within &",
+    "within 5 from a",
+    "within 5 within 5",
+    "& within 5",
+    "from within 5",
+    "from a within 0",
+    "from a within",
+  )
+
+  expect complaint("range a b {tail}") == "1: expected {range_form}"
+  expect complaint("nearest a {tail}") == "1: expected {nearest_form}"
 }
 
 test "comments, blank lines and Windows line endings are skipped" {
@@ -38,7 +76,7 @@ test "a mistake is given with its line" {
   expect complaint("join *") == "1: * can't be a name"
   expect complaint("crash a &") == "1: & can't be a name"
   expect complaint("range b a") == "1: b comes after a"
-  expect complaint("range a b to c") == "1: expected range LOW HIGH [from NAME] [&]"
+  expect complaint("range a b to c") == "1: expected {range_form}"
   expect complaint("loss 101") == "1: expected loss PERCENT, from 0 to 100"
   expect complaint("delay 0") == "1: expected delay TICKS, from 1 to 1000000000"
   expect complaint("wait 99999999999999999999") == "1: expected wait TICKS, from 0 to 1000000000"
@@ -47,7 +85,8 @@ test "a mistake is given with its line" {
 }
 
 test "a damaged script is read or refused" (position: u16, new_byte: u8?) {
-  var script = copy "join a b &\nloss 5 # c\nrange * b from a &\nnearest a\n".bytes
+  var script =
+    copy "join a b &\nloss 5 # c\nrange * b from a &\nnearest a\nnearest a within 9\n".bytes
   at = Int(position) % script.size
   if new_byte is some(byte) { script[at] = byte } else { script.truncate(at) }
   _ = complaint(script)
