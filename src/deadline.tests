@@ -120,3 +120,124 @@ test "a peer that's cut off for long enough counts as failed, even in the middle
   expect output.lines().map(line => line.cut_text(" after ").0)
     == ["range * * from a: complete", "  match a", "  match c"]
 }
+
+test "a crash moves a search with no from to the entry, and ends one that has it" {
+  script = [
+    settled("a b c d"),
+    "loss 100",
+    "range * * within 100 &",
+    "range * * from b within 100 &",
+    "wait 10",
+    "loss 0",
+    "crash a b",
+  ]
+
+  expect output_of(script) == """
+    range * * from b: origin crashed after 10 ticks
+      unsearched (*, *)
+    range * * from c: incomplete after 100 ticks
+      match c
+      match d
+      unsearched (*, c)
+    """
+}
+
+test "a search that says from ends with its origin, even if that's the entry" {
+  script = [settled("a b"), "nearest b from a within 100 &", "crash a"]
+  expect output_of(script) == """
+    nearest b from a: origin crashed after 0 ticks
+      unsearched (*, *)
+    """
+}
+
+test "a search that has moved asks again on its first timetable" {
+  script = [settled("a b c"), "loss 100", "range b c within 500 &", "wait 30", "crash a", "loss 0"]
+
+  expect output_of(script) == """
+    range b c from b: complete after 52 ticks
+      match b
+      match c
+    """
+}
+
+test "searches that their new origin can answer end at once, in the order that they began" {
+  script = [
+    settled("a b"),
+    "loss 100",
+    "range c c within 5 &",
+    "range b b within 99 &",
+    "nearest b within 99 &",
+    "wait 10",
+    "crash a",
+  ]
+
+  expect output_of(script) == """
+    range c c from a: incomplete after 5 ticks
+      unsearched [c, c]
+    range b b from b: complete after 10 ticks
+      match b
+    nearest b from b: complete after 10 ticks
+      match b
+    """
+}
+
+test "a search that has moved keeps its place among those that run out with it" {
+  script = [
+    settled("a b c"),
+    "loss 100",
+    "range c c within 40 &",
+    "range d d from b within 40 &",
+    "wait 10",
+    "crash a",
+  ]
+
+  expect output_of(script) == """
+    range c c from b: incomplete after 40 ticks
+      unsearched [c, c]
+    range d d from b: incomplete after 40 ticks
+      unsearched [d, d]
+    """
+}
+
+test "a search ends at its last origin if no peer is left, even if one joins straight after" {
+  start = "{settled("a b c")}\nloss 100\nrange * * within 100 &\nwait 10"
+  (crashes, origin) = each(("crash a b c", "a"), ("crash a\ncrash c b", "b"))
+  expect output_of([start, crashes, "join d"]) == """
+    range * * from {origin}: origin crashed after 10 ticks
+      unsearched (*, *)
+    """
+}
+
+test "a search stays at an origin that's isolated, and moves only when that crashes" {
+  start = "{settled("a b")}\nrange * * within 60 &\nisolate a\nwait 10"
+  expect output_of([start]) == """
+    range * * from a: incomplete after 60 ticks
+      match a
+      unsearched [b, *)
+    """
+
+  expect output_of([start, "crash a"]) == """
+    range * * from b: incomplete after 60 ticks
+      match b
+      unsearched (*, b)
+    """
+}
+
+test "a search that moves back to a new run of its first origin is printed once" {
+  script = [
+    settled("a b"),
+    "loss 100",
+    "range * * within 120 &",
+    "crash a",
+    "join a &",
+    "crash b",
+    "wait 300",
+  ]
+
+  expect output_of(script) == """
+    range * * from a: incomplete after 120 ticks
+      match a
+      unsearched (*, a)
+      unsearched (a, *)
+    """
+}

@@ -122,7 +122,7 @@ fn Network.choose_entry(edit self) {
   if @entry != previous and @entry is some(entry) { @host(entry.name).peer.become_entry(now) }
 }
 
-// Every search has exactly one outcome, sooner or later.
+// Every search has exactly one outcome, sooner or later, and one more each time it's moved.
 pub fn Network.start_search(
   edit self,
   origin: Str,
@@ -131,13 +131,24 @@ pub fn Network.start_search(
 ) -> SearchId {
   id = SearchId(@searches_started)
   @searches_started += 1
+  @start_search_as(id, origin, question, deadline)
+  id
+}
+
+// A search whose origin has crashed starts afresh this way, and keeps its place among the others.
+pub fn Network.start_search_as(
+  edit self,
+  id: SearchId,
+  origin: Str,
+  question: Question,
+  deadline: Deadline?,
+) {
   var outbox = Outbox {}
   now = @now
   @host(origin).peer.start_search(id, question, deadline, now, edit outbox)
   me = copy @peer(origin).me()
   @dispatch(me, edit outbox)
   @set_alarm(Alarm { origin: me, id })
-  id
 }
 
 // Only a search that has a deadline, and is still running, needs one.

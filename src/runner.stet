@@ -14,7 +14,9 @@ const max_wait = 5000
 
 const ticks_per_audit = 10
 
-data Asked { wanted: Wanted, origin: Text, started_at: Int }
+data Asked { wanted: Wanted, origin: Text, has_from: Bool, started_at: Int, deadline: Deadline? }
+
+fn Asked.outlives_origin(self) -> Bool { @deadline is not none and not @has_from }
 
 pub type Runner {
   pub readonly network: Network,
@@ -33,7 +35,7 @@ pub fn Runner.run(edit self, line: Line) uses nothing {
     :join(names) => @join(names, line)
     :crash(names) => {
       @check_running(names, line)
-      for name in names { @network.crash(name) }
+      @crash(names)
     }
     :isolate(names) => {
       @check_running(names, line)
@@ -85,6 +87,33 @@ fn Runner.join(edit self, names: [Text], line: Line) {
   @output.add("still joining after {max_wait} ticks: {joining.join(" ")}\n")
 }
 
+// Searches move after the last crash, so that none moves to a peer that's about to go.
+fn Runner.crash(edit self, names: [Text]) {
+  for name in names { @network.crash(name) }
+
+  var moving = List<SearchId>()
+  for outcome in @network.take_outcomes() {
+    if @running_search(outcome.id).outlives_origin() and @network.entry is not none {
+      moving.push(outcome.id)
+    } else {
+      @print_outcome(outcome)
+    }
+  }
+
+  for id in moving.sorted() { @move_to_entry(id) }
+}
+
+fn Runner.running_search(self, id: SearchId) -> edit Asked {
+  @asked.get(id) else panic("the search hasn't been printed")
+}
+
+fn Runner.move_to_entry(edit self, id: SearchId) {
+  origin = copy @network.entry?.name else panic("a peer is left")
+  @running_search(id).origin = origin
+  asked = @running_search(id)
+  @network.start_search_as(id, origin, question_for(asked.wanted), asked.deadline)
+}
+
 fn Runner.settle(edit self) {
   var waited = 0
   while not audit.is_settled(@network) {
@@ -109,7 +138,14 @@ fn Runner.search(edit self, wanted: Wanted, named_origin: Text?, within: TimeLim
   now = @network.now
   deadline = within.map(ticks => Deadline { began_at: now, ends_at: now + ticks })
   id = @network.start_search(origin, question_for(wanted), deadline)
-  @asked[id] = Asked { wanted, origin, started_at: now }
+  @asked[id] = Asked {
+    wanted,
+    origin,
+    has_from: named_origin is not none,
+    started_at: now,
+    deadline,
+  }
+
   @print_outcomes()
   while not line.is_background and @asked.has(id) { @tick() }
 }
