@@ -2,10 +2,12 @@
 // line goes through the script reader, and each search is judged by what's printed for it.
 import ./audit
 import ./helpers { expect_one_holder, expect_skip_graph }
+import ./messages { SearchId }
 import ./network { Percent, usual_max_delay }
 import ./printout { Printed, Stretch, limit, read_searches }
 import ./runner { Runner }
 import ./script
+import ./tally { Answer }
 
 type Pick = Int where 0 <= it < 72  // It chooses a name, counting round again if there are fewer.
 type Group = u16
@@ -36,6 +38,13 @@ type Step =
   | delay(Lag)
   | stall(Stall)
 
+type TimeLimit = Int where 1 <= it <= 1000
+
+// How a search is asked for. With no origin, its line has no `from`.
+data Options { origin: Int?, within: TimeLimit? = none }
+
+type Sought = range(low: Pick?, high: Pick?) | nearest(target: Pick)
+
 const first_peers: Group = 0b1011_0110_1101
 
 fn letters() -> List<Text> { List.filled_by(12, n => "{Char(u8(97 + n))}") }
@@ -48,14 +57,21 @@ fn crowd() -> List<Text> {
 
 // What was true while one search ran. A nearest search has a target, and no limits.
 data Watched {
-  title: Text,
+  id: SearchId,
+  command: Text,
+  options: Options,
   started_at: Int,
   origin: Text,
   range: Stretch,
   target: Text?,
   ever_running: List<Text>,
   always_owed: List<Text>,
+  progress: Answer? = none,  // What its origin knew at the last tick.
 }
+
+fn Watched.title(self) -> Text { "{@command} from {@origin}" }
+
+fn Watched.can_move(self) -> Bool { @options.within is not none and @options.origin is none }
 
 // Whether a search has to account for a running peer, as rule 4 says. It's excused only if it has
 // lost its territory after 160 ticks of faults that could have kept it from being heard.
@@ -74,6 +90,7 @@ type World {
   runner: Runner,
   standings: Map<Text, Standing> = Map(),
   watched: List<Watched> = [],
+  searches_started: Int = 0,
   longest_stall: Int = 0,
 }
 
@@ -101,7 +118,17 @@ fn World.standing(self, name: Str) -> edit Standing {
 // Runs a line of a script, and checks the searches that it prints.
 fn World.run(edit self, text: Str) {
   for line in script.parse(text) { @runner.run(line) }
+  @follow_moves()
   for printed in read_searches(@runner.take_output()) { @check(printed) }
+}
+
+fn World.follow_moves(edit self) {
+  entry = @runner.network.entry else return
+  for edit search in @watched {
+    if not search.can_move() or @runner.network.is_running(search.origin) { continue }
+    search.origin = entry.name
+    search.progress = none
+  }
 }
 
 fn World.running(self, group: Group) -> List<Text> {
@@ -112,13 +139,19 @@ fn World.act(edit self, churn: Churn) {
   match churn {
     :join(group) => @join(@members(group).filter(name => not @runner.network.is_running(name)))
     :crash(group) => @crash(@running(group))
-    :range(origin, some(a), some(b)) =>
-      @range(origin, min(@name(a), @name(b)), max(@name(a), @name(b)))
-    :range(origin, low, high) => {
-      @range(origin, low.map(at => @name(at)) else "*", high.map(at => @name(at)) else "*")
+    :range(origin, low, high) => @seek(:range(low, high), Options { origin })
+    :nearest(origin, target) => @seek(:nearest(target), Options { origin })
+  }
+}
+
+fn World.seek(edit self, sought: Sought, options: Options) {
+  match sought {
+    :range(some(a), some(b)) => @range(options, min(@name(a), @name(b)), max(@name(a), @name(b)))
+    :range(low, high) => {
+      @range(options, low.map(at => @name(at)) else "*", high.map(at => @name(at)) else "*")
     }
-    :nearest(origin, target) =>
-      @search(origin, "nearest {@name(target)}", between(none, none), @name(target))
+    :nearest(target) =>
+      @search(options, "nearest {@name(target)}", between(none, none), @name(target))
   }
 }
 
@@ -151,19 +184,22 @@ fn between(low: Text?, high: Text?) -> Stretch {
   Stretch { low, has_low: low is not none, high, has_high: high is not none }
 }
 
-fn World.range(edit self, origin: Int, low: Str, high: Str) {
-  @search(origin, "range {low} {high}", between(limit(low), limit(high)), none)
+fn World.range(edit self, options: Options, low: Str, high: Str) {
+  @search(options, "range {low} {high}", between(limit(low), limit(high)), none)
 }
 
-fn World.search(edit self, origin_at: Int, command: Str, range: Stretch, target: Text?) {
+fn World.search(edit self, options: Options, command: Str, range: Stretch, target: Text?) {
   running = @runner.network.names()
   if running.is_empty() { return }
-  origin = running[origin_at % running.size]
-  title = "{command} from {origin}"
+  origin = options.origin.map(at => running[at % running.size])
+    else @runner.network.entry?.name
+    else panic("a peer is running")
   always_owed = running.filter(name => @standing(name).is_owed)
   started_at = @runner.network.now
   @watched.push(Watched {
-    title,
+    id: SearchId(@searches_started),
+    command,
+    options,
     started_at,
     origin,
     range,
@@ -172,12 +208,34 @@ fn World.search(edit self, origin_at: Int, command: Str, range: Stretch, target:
     always_owed,
   })
 
-  @run("{title} &")
+  @searches_started += 1
+  from = if options.origin is none { "" } else { "from {origin}" }
+  within = options.within.map(ticks => "within {ticks}") else ""
+  @run("{command} {from} {within} &")
+}
+
+// Checks the searches with a deadline that haven't been printed yet.
+fn World.expect_progress(edit self) {
+  for edit search in @watched {
+    within = search.options.within else continue
+    expect @runner.network.now < search.started_at + within
+
+    running = @runner.network.peer(search.origin).searches.get(search.id)
+    answer = running?.answer() else panic("the search is at its origin")
+    expect not answer.unsearched.is_empty()
+    if search.progress is some(earlier) and earlier != answer {
+      expect answer.unsearched.all(gap => earlier.unsearched.any(wider => wider.covers(gap)))
+      if search.target is none { expect earlier.matches.all(name => answer.matches.has(name)) }
+    }
+
+    search.progress = answer
+  }
 }
 
 fn World.tick(edit self, names: [Text]) {
   @run("wait 1")
   expect_one_holder(@runner.network, names)
+  @expect_progress()
 
   is_noisy = @runner.network.loss > 15 or @runner.network.max_delay > usual_max_delay
   for name in names {
@@ -206,7 +264,7 @@ fn World.wait(edit self, ticks: Int) {
 fn World.check(edit self, printed: Printed) {
   started_at = @runner.network.now - printed.took
   at = @watched.find_where(
-    search => search.title == printed.title and search.started_at == started_at
+    search => search.title() == printed.title and search.started_at == started_at
   )
   search = @watched.remove(at else panic("a search is printed once, with the time that it took"))
   if not @runner.network.is_running(search.origin) {
@@ -216,6 +274,10 @@ fn World.check(edit self, printed: Printed) {
   }
 
   expect printed.verdict == if printed.unsearched.is_empty() { "complete" } else { "incomplete" }
+  if search.options.within is some(within) {
+    expect printed.took == within or (printed.took < within and printed.verdict == "complete")
+  }
+
   matches = printed.found.map(found => found.1)
   expect every i in 1..matches.size { matches[i - 1] < matches[i] }
   expect matches.all(name => search.ever_running.has(name))
@@ -236,6 +298,12 @@ fn World.check(edit self, printed: Printed) {
   }
 
   for name in @cast {
+    if search.progress is some(earlier) {
+      was_unsearched = earlier.unsearched.any(gap => gap.has(name))
+      expect was_unsearched or not printed.unsearched.any(gap => gap.has(name))
+      if earlier.matches.has(name) and range.has(name) { expect matches.has(name) }
+    }
+
     mentions =
       matches.count(other => other == name) + printed.unsearched.count(gap => gap.has(name))
     expect mentions <= if range.has(name) { 1 } else { 0 }
@@ -271,35 +339,38 @@ test "no search passes over a peer while others join and crash" (
   for (churn, pause) in steps {
     world.act(churn)
     world.act(:range(seed % 12, 0, 11))
-    world.range(seed + 5, "*", "*")
+    world.range(Options { origin: seed + 5 }, "*", "*")
     world.wait(pause.ticks)
   }
 
   world.expect_recovery()
 }
 
+fn World.take_step(edit self, step: Step) {
+  match step {
+    :churn(churn) => @act(churn)
+    :isolate(group) => @isolate(group)
+    :blink(group) => {
+      @run("heal")
+      @wait(7)
+      @isolate(group)
+    }
+    :heal => @run("heal")
+    :loss(percent) => @run("loss {percent}")
+    :delay(ticks) => @run("delay {ticks}")
+    :stall(ticks) => {
+      @run("delay {ticks}")
+      @longest_stall = max(@longest_stall, ticks)
+    }
+  }
+}
+
 fn World.play(edit self, steps: [(Step, Pause)], origin: Int) {
   @act(:join(first_peers))
   for (step, pause) in steps {
-    match step {
-      :churn(churn) => @act(churn)
-      :isolate(group) => @isolate(group)
-      :blink(group) => {
-        @run("heal")
-        @wait(7)
-        @isolate(group)
-      }
-      :heal => @run("heal")
-      :loss(percent) => @run("loss {percent}")
-      :delay(ticks) => @run("delay {ticks}")
-      :stall(ticks) => {
-        @run("delay {ticks}")
-        @longest_stall = max(@longest_stall, ticks)
-      }
-    }
-
-    @range(origin, @cast[1], @cast[@cast.size - 2])
-    @range(origin + 5, "*", "*")
+    @take_step(step)
+    @range(Options { origin }, @cast[1], @cast[@cast.size - 2])
+    @range(Options { origin: origin + 5 }, "*", "*")
     @wait(pause.ticks)
   }
 
@@ -324,4 +395,36 @@ test "the rules hold for a crowd with awkward names, under any faults" (
   set_time_limit(120s)
   var world = World.new(seed, crowd())
   world.play(steps, seed)
+}
+
+data Round { step: Step, sought: Sought, origin: Pick?, within: TimeLimit, pause: Pause }
+type Rounds = List<Round> where it.size <= 20
+
+test "a search with a deadline ends on time, loses no ground and passes over no peer" (
+  seed: u16,
+  is_crowded: Bool,
+  loss: Percent,
+  rounds: Rounds,
+) {
+  set_time_limit(120s)
+  var world = World.new(seed, if is_crowded { crowd() } else { letters() })
+  world.act(:join(first_peers))
+  world.wait(100)
+  world.run("loss {loss / 2}")
+  for round in rounds {
+    world.take_step(round.step)
+
+    // A heading has no `within`, so searches are told apart by when they began.
+    if round.step is :churn(:range(_, _, _) | :nearest(_, _)) { world.wait(1) }
+    world.seek(round.sought, Options {
+      origin: round.origin.map(at => Int(at)),
+      within: round.within,
+    })
+
+    world.wait(1)
+    world.range(Options { origin: none, within: 1000 }, "*", "*")
+    world.wait(round.pause.ticks)
+  }
+
+  world.expect_recovery()
 }
