@@ -45,6 +45,10 @@ pub spec fn Outgoing.hands_over(self, name: Str, since: Int) -> Bool {
 // What a peer wants done after it has handled an event.
 pub data Outbox { messages: List<Outgoing> = [], answers: List<(SearchId, Answer)> = [] }
 
+pub spec fn Outbox.times_answered(self, id: SearchId) -> Int {
+  @answers.count(given => given.0 == id)
+}
+
 pub fn Outbox.send(edit self, to: Contact, take message: Message) {
   @messages.push(Outgoing { to: :peer(to), message })
 }

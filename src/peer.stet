@@ -4,8 +4,9 @@ import ./deadline { Deadline }
 import ./links { Contact, Links, Side, shared_level }
 import ./messages { Lease, Message, Neighbors, Outbox, Outgoing, Query, SearchId }
 import ./routes { is_onward, is_toward }
-import ./search { Question, Search, is_answer, is_recorded }
+import ./search { Question, Search, has_kept_ground, is_answer, is_recorded }
 import ./spans { Span }
+import ./tally { any_has }
 import ./territory { Territory }
 
 pub const ticks_per_beat = 20
@@ -95,11 +96,17 @@ pub fn Peer.beat(edit self, now: Int, edit outbox: Outbox) {
   claim @leased_at == old @leased_at
   claim @territory.span
     == if now - @leased_at >= 200 { Span.only(@me().name) } else { old @territory.span }
+  claim only_advances(old @searches, @searches, old outbox, outbox)
 
   @beats += 1
   @greeted.clear()
   @board.tidy(now)
-  for id in @searches.keys() { @finish_if_over(id, now, edit outbox) }
+  for id in @searches.keys() {
+    invariant only_advances(old @searches, @searches, old outbox, outbox)
+
+    @finish_if_over(id, now, edit outbox)
+  }
+
   @drop_silent_neighbors(now)
   @keep_lease(now, edit outbox)
   @territory.resend_handovers(edit outbox)
@@ -183,6 +190,8 @@ pub fn Peer.receive(edit self, from: Contact, message: Message, now: Int, edit o
   claim if message is :ping(lease) | :bid(lease) {
     @board.heard == (old @board).heard + [Word { from, span: lease.span, at: now }]
   }
+
+  claim only_advances(old @searches, @searches, old outbox, outbox)
 
   match message {
     :seek(seeker) => @on_seek(seeker, now, edit outbox)
@@ -325,13 +334,50 @@ pub fn Peer.start_search(
 
 // Call this at each of a deadline's alarms, once that tick's messages have been received.
 pub fn Peer.on_alarm(edit self, id: SearchId, now: Int, edit outbox: Outbox) {
+  claim @territory.span == old @territory.span and @leased_at == old @leased_at
+  claim only_advances(old @searches, @searches, old outbox, outbox)
+
+  // No search outlives the alarm at its deadline.
+  claim if (old @searches).get(id)?.deadline is some(due) and now >= due.ends_at {
+    not @searches.has(id)
+  }
+
   deadline = @searches.get(id)?.deadline else return  // It's already complete.
   if deadline.is_time_to_ask_again(now) { @ask(id, now, edit outbox) }
   if now >= deadline.ends_at and @searches.has(id) { @finish(id, edit outbox) }
 }
 
+// Each search keeps its ground, and is answered once if it has ended, and otherwise not at all.
+spec fn only_advances(
+  before: Map<SearchId, Search>,
+  after: Map<SearchId, Search>,
+  old_outbox: Outbox,
+  outbox: Outbox,
+) -> Bool {
+  every id: SearchId {
+    new_answers = outbox.times_answered(id) - old_outbox.times_answered(id)
+    if after.get(id) is some(later) {
+      before.get(id) is some(earlier) and has_kept_ground(earlier, later) and new_answers == 0
+    } else {
+      new_answers == if before.has(id) { 1 } else { 0 }
+    }
+  }
+}
+
 // Every try has the same id, so a report counts whichever try it answers.
 fn Peer.ask(edit self, id: SearchId, now: Int, edit outbox: Outbox) {
+  claim identical(self, Peer { ..old self, searches: @searches })
+  claim only_advances(old @searches, @searches, old outbox, outbox)
+
+  // Only a range search fans out, and only over names that were unsearched.
+  claim before Peer.fan_out(span: asked) {
+    (old @searches).get(id) is some(earlier)
+      and earlier.question is :range(_)
+      and every name: Text {
+        if asked.has(name) { any_has(earlier.tally.unsearched, name) }
+      }
+  }
+
   search = @searches.get(id) else panic("the search is under way")
   query = Query { id, origin: @me() }
   match search.question {
@@ -343,6 +389,8 @@ fn Peer.ask(edit self, id: SearchId, now: Int, edit outbox: Outbox) {
 }
 
 fn Peer.fan_out(edit self, query: Query, span: Span, now: Int, edit outbox: Outbox) {
+  claim only_advances(old @searches, @searches, old outbox, outbox)
+
   // Each name that's asked about is either passed on once, or is in the cell and reported on here.
   claim every name: Text {
     outbox.messages.count(sent => sent.asks_about(query, name))
@@ -371,6 +419,7 @@ fn Peer.fan_out(edit self, query: Query, span: Span, now: Int, edit outbox: Outb
   branches = @links.divide(span)
   for at, branch in branches {
     invariant identical(@links, old @links)
+    invariant only_advances(old @searches, @searches, old outbox, outbox)
     invariant every name: Text {
       if @links.cell().has(name) and branches[..at].count(done => done.span.has(name)) > 0 {
         any Peer.report(query: same, asked: asked) returned _ { same == query and asked.has(name) }
@@ -424,6 +473,7 @@ fn Peer.close_in(edit self, query: Query, target: Str, now: Int, edit outbox: Ou
 // Reports straight to the origin, so that a relay which fails later takes no results with it.
 fn Peer.report(edit self, query: Query, asked: Span, now: Int, edit outbox: Outbox) {
   claim identical(self, Peer { ..old self, searches: @searches })
+  claim only_advances(old @searches, @searches, old outbox, outbox)
 
   // The origin is told of just what was asked and is in the territory, and nothing else is sent.
   claim if @vouched_part(asked).is_empty() {
@@ -525,6 +575,9 @@ fn Peer.finish_if_over(edit self, id: SearchId, now: Int, edit outbox: Outbox) {
 }
 
 fn Peer.finish(edit self, id: SearchId, edit outbox: Outbox) {
+  claim (old @searches).get(id) is some(ended)
+    and outbox.answers == old outbox.answers + [(id, ended.answer())]
+
   search = @searches.swap_remove(id) else panic("the search is under way")
   outbox.answers.push((id, search.answer()))
 }

@@ -37,7 +37,7 @@ pub fn Search.new(question: Question, deadline: Deadline?, now: Int) -> Search {
 
 // A report takes just the names that it covers off the unsearched ones, and finds only its sender.
 pub spec fn is_recorded(before: Search, after: Search, peer: Str, covered: Span) -> Bool {
-  after.question == before.question and every name: Text {
+  after.question == before.question and after.deadline == before.deadline and every name: Text {
     is_found = name == peer and covered.has(name) and before.question.scope().has(name)
     after.tally.found.has(name) == (before.tally.found.has(name) or is_found)
       and any_has(after.tally.unsearched, name)
@@ -85,5 +85,25 @@ pub fn Search.answer(self) -> Answer {
   match @question {
     :range(_) => @tally.answer()
     :nearest(target) => @tally.nearest(target)
+  }
+}
+
+// It's the same search, and has forgotten nothing that it was told.
+pub spec fn has_kept_ground(before: Search, after: Search) -> Bool {
+  after.question == before.question and after.deadline == before.deadline and every name: Text {
+    (after.tally.found.has(name) or not before.tally.found.has(name))
+      and (any_has(before.tally.unsearched, name) or not any_has(after.tally.unsearched, name))
+  }
+}
+
+// So waiting longer never gives a worse answer.
+pub proof fn a_later_answer_is_no_worse(before: Search, after: Search) {
+  require has_kept_ground(before, after)
+  claim every name: Text {
+    if any_has(after.answer().unsearched, name) { any_has(before.answer().unsearched, name) }
+  }
+
+  claim if before.question is :range(_) {
+    every name in before.answer().matches { after.answer().matches.has(name) }
   }
 }
