@@ -98,6 +98,9 @@ pub fn Peer.beat(edit self, now: Int, edit outbox: Outbox) {
     == if now - @leased_at >= 200 { Span.only(@me().name) } else { old @territory.span }
   claim only_advances(old @searches, @searches, old outbox, outbox)
 
+  // It ends no search that has a deadline and is still incomplete.
+  claim every id, search in old @searches { @searches.has(id) or search.is_over(now) }
+
   @beats += 1
   @greeted.clear()
   @board.tidy(now)
