@@ -38,8 +38,8 @@ None.
 - There is one entry address, as a DNS record would give. It leads to the peer that has been running
   longest, preferring those that aren't cut off. A peer is told when it starts to lead there.
 - A peer counts as failed once the neighbor that would take its place hasn't heard it for 160 ticks,
-  and the entry hasn't had its ping for 220, whether the cause is a crash, a partition, heavy loss or
-  long delays. Once the gap is mended, some 450 ticks after it fell silent, no search lists it or
+  and the entry hasn't had its ping for 220, whether the cause is a crash, a partition, heavy loss
+  or long delays. Once the gap is mended, some 450 ticks after it fell silent, no search finds it or
   reports its name as unsearched, with or without `within`, until it has spliced itself back in.
 - The peers' timers are fixed, and don't grow with `delay`.
 - A peer needs 12 seeks in a row to find it in place before it takes a gap over, however long loss

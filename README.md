@@ -32,6 +32,28 @@ Build it with `stet build`, which writes tmp/main. Then:
 Here the branch that went to cat was lost, and dan with it, so the search says that it knows nothing
 from cat up to eve. A square bracket includes its name, a round one doesn't, and `*` is no limit.
 
+To get the best answer by a deadline, add `within`. The search then keeps trying:
+
+    $ tmp/main <<'END'
+    join ann bob cat dan eve fay gus hal
+    settle
+    crash cat
+    range b f within 300 &
+    range b f within 1000
+    END
+    settled after 20 ticks
+    range b f from ann: incomplete after 300 ticks
+      match bob
+      match dan
+      match eve
+      unsearched [cat, dan)
+    range b f from ann: complete after 456 ticks
+      match bob
+      match dan
+      match eve
+
+Both searches find dan on a later try, and the second lasts until cat's gap has been mended.
+
 ## Scripts
 `tmp/main [SCRIPT] [--seed N]` reads a file or standard input. The same seed gives the same output.
 It exits with 1 for a mistake in the script, 2 for a bad option or file, and 3 if output was lost.
@@ -46,8 +68,8 @@ It exits with 1 for a mistake in the script, 2 for a bad option or file, and 3 i
 | `delay TICKS` | Has each message take from 1 to this many ticks. It starts at 5. |
 | `wait TICKS` | Lets time pass. |
 | `settle` | Waits until the peers that aren't cut off have mended every level, and no earlier fault is about to undo that. |
-| `range LOW HIGH [from NAME]` | Finds the peers from LOW to HIGH, including both. Either may be `*`. |
-| `nearest NAME [from NAME]` | Finds that peer, or else the closest one below it and above it. |
+| `range LOW HIGH [from NAME] [within TICKS]` | Finds the peers from LOW to HIGH, including both. Either may be `*`. |
+| `nearest NAME [from NAME] [within TICKS]` | Finds that peer, or else the closest one below it and above it. |
 | `show [NAME...]` | Prints these peers' pointers at each level, or everyone's. |
 
 End a `join`, `range` or `nearest` with `&` to go on without waiting, so that later lines happen in
@@ -56,13 +78,44 @@ the middle of it. A name is one word, and names are ordered by their bytes. `#` 
 Every peer is simulated on every tick, so join a large group on one line. Joining 10,000 peers,
 crashing a tenth, mending and searching takes 10 to 15 seconds and 150 MB.
 
+## Searching until a deadline
+Without `within`, a search asks once, and gives up about 300 ticks after its last report. With
+`within TICKS`, from 1 to 1,000,000,000:
+- It asks again every 50 ticks: a range search about what's still unsearched, and a nearest search
+  for its target. Reports from every try count, so a match may have crashed since it reported.
+- It ends as soon as it's complete, or else exactly TICKS after it began.
+- If its origin crashes and it has no `from`, it starts afresh at the entry, with the same deadline.
+  Its heading names its last origin. With `from`, or no peer left, it ends as "origin crashed".
+
+Among 1,000 peers, at least 99 in 100 searches for 100 names are complete `within 1500` at 5% loss.
+Just after a tenth of the peers crash, with no loss, all are complete `within 1000`, and they find
+at least 99% of the live peers `within 300`.
+
+## What counts as failed, and how slow the network may be
+**A peer that's cut off for long enough counts as failed,** since the others can't tell it from one
+that has crashed. That takes 220 ticks without word of it, whether from a partition, heavy loss or
+long delays. Its gap is mended some 450 ticks after it fell silent. From then until it has spliced
+itself back in, a search can be "complete" without it, even straight after a `heal`. That goes for a
+search with `within` too, even one that began before the peer was cut off.
+
+**The peers' timers are fixed,** and don't grow with `delay`. Nor do the 50 ticks between tries.
+These limits were measured with 200 and 1,000 peers, and no loss:
+
+| `delay` | What to expect |
+|-|-|
+| Up to 40 | Searches are complete, and the peers settle and mend. |
+| 60 to 100 | The peers still settle and mend, but a far search may give up unless it has `within`. |
+| 120 | 200 peers settle, but 1,000 seldom do. |
+| 150 | Nothing settles, and even a search with `within` may be incomplete. |
+
 ## How it works
 - **Joining.** A newcomer's seek is routed to its place in level 0. It then walks each level to find
   the nearest peer that shares one more of its random bits (src/peer.stet).
 - **Mending.** Heartbeats list the sender's neighbors. When a neighbor goes silent, a shortcut stands
   in for it, and those lists lead back to the nearest live peer (src/links.stet).
 - **Searching.** Each peer divides the range among its shortcuts, and reports on its own territory
-  (src/territory.stet). Whatever nobody reports on is unsearched (src/tally.stet).
+  (src/territory.stet). Whatever nobody reports on is unsearched (src/tally.stet). If the search
+  has a deadline, an alarm at its origin has it ask again or end (src/deadline.stet).
 - **Leases.** A peer keeps its territory by pinging the entry. To take over a gap, it bids for it
   there, and any ping for those names makes the bid start again (src/board.stet).
 
@@ -89,6 +142,15 @@ is about one peer's step, and none covers the simulated network.
 - A report that reaches a running search is recorded, and the origin gives that tally's answer.
 - An answer is called "complete" exactly when it has no unsearched stretch.
 
+**Deadlines.**
+- While a search stays at one origin, no message, beat or new try makes a name unsearched again, or
+  drops a range search's match. The rules about answers hold however many tries it takes.
+- The origin gives one answer when a search ends, and none before or after that.
+- Silence doesn't end a search that has a deadline, and an alarm at its deadline does. The time set
+  for the next alarm never steps over the deadline or a try. Ringing it on time is only tested.
+- A range search asks again only about names that are unsearched. That it asks about all of them,
+  and that a nearest search asks only for its target, are only tested.
+
 **Leases.**
 - A peer comes to vouch for another name only by a handover or a grant whose lease is still running,
   and it gives its territory up at the first beat after the lease ends.
@@ -109,6 +171,9 @@ These are only tested:
 - **Once the faults stop, the peers mend every level,** and searches are complete again. The same
   scripts end by comparing the pointers with a plain model of a skip graph. Another test
   checks that nothing changes once they count as settled.
+- **A search with `within` is printed exactly once, and never after its deadline,** and a crash
+  moves it as described above. Random scripts with all of those faults check that at every tick, and
+  that such a search passes over no peer. test/within.sh checks the figures for 1,000 peers.
 - **A partition stops just the messages that would cross it.**
 - **Reading the script, starting a search, handing each message to its rule, and printing.** The
   random scripts go in as text, and are judged by what's printed. test/run.sh tries 2,000 peers.

@@ -61,6 +61,24 @@ test "the README's example prints just what it shows" with scenarios {
   })
 }
 
+test "the README's example of within prints just what it shows" with scenarios {
+  with_tool(() => {
+    script = [eight, "settle", "crash cat", "range b f within 300 &", "range b f within 1000"]
+    expect run_command("", input: script.join("\n")).stdout.lines().join("\n") == """
+      settled after 20 ticks
+      range b f from ann: incomplete after 300 ticks
+        match bob
+        match dan
+        match eve
+        unsearched [cat, dan)
+      range b f from ann: complete after 456 ticks
+        match bob
+        match dan
+        match eve
+      """
+  })
+}
+
 test "a nearest search says which side each name is on" with scenarios {
   with_tool(
     () => expect_output(
