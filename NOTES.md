@@ -1,7 +1,15 @@
 # Notes
 
 ## Open questions about the spec
-None.
+- **Does `first COUNT` end on any COUNT matches?** Reports come in any order, so the earliest to
+  arrive needn't be the first by name, and calling them complete would break rule 4. So the search
+  "has its COUNT matches" only once nothing before the last of them is unsearched.
+- **What if it has found COUNT, but a stretch before the last is never covered?** It gives up or
+  runs out like any search, as incomplete. It lists the lowest COUNT and the unsearched stretches
+  before the last of them, but none after it, since no peer there could be among the first COUNT.
+- **May a lower name push a match off a full page?** Rule 8 said that a range search drops no match.
+  Keeping it would print more than COUNT, or pass over the lower one, so here it gives way. The
+  origin still forgets nothing, and a search is printed only once.
 
 ## Rules that must always hold
 1. Every left pointer leads to a smaller name, and every right pointer to a larger one.
@@ -17,6 +25,8 @@ None.
    unsearched, and a range search drops no match.
 9. Rules 2 and 4 hold however many tries a search takes. It has to account for the peers that had
    joined when it first began.
+10. A search with `first` never prints more than COUNT matches, and they're the lowest that it found.
+    Once it has found COUNT, its range ends at the last of those, for rules 3, 4 and 8 too.
 
 ## Other rules
 - A search starts at the entry, unless it says `from`, and ends on the tick that it's complete.
@@ -25,6 +35,8 @@ None.
   stretches that are still unsearched, and a nearest search for its target. Silence doesn't end it.
 - Reports from every try count, however late. A match stays though that peer crashes afterward,
   unless a nearest search finds a closer one.
+- A search with `first` is sent to its whole range, and any report puts off giving up. Once it has
+  found COUNT, it asks again only about the stretches before the last of them.
 - A search runs out exactly `within` ticks after it began. That tick's reports count, and so does
   what the origin itself can vouch for, if a try is due then.
 - If a search's origin crashes, its whole range is printed as unsearched. But one with `within` and
