@@ -1,0 +1,24 @@
+// The lowest few of the names that a search has found. They're kept in order as they come, so that
+// each report can be judged without sorting all that's been found.
+import ./spans { Cut }
+import ./tally { is_ascending }
+
+pub type Count = Int where 1 <= it <= 1_000_000_000
+
+pub type Page { pub readonly count: Count, pub readonly names: List<Text> = [] }
+  claim is_ascending(@names) and @names.size <= @count
+
+pub fn Page.new(count: Count) -> Page { Page { count } }
+
+// No name above this can ever be on the page.
+pub fn Page.end(self) -> Cut {
+  if @names.size < @count { :end } else { :after(@names[@count - 1]) }
+}
+
+// On a full page, a lower name pushes the last one off.
+pub fn Page.add(edit self, name: Str) {
+  at = @names.partition_point(other => other < name)
+  if @names.get(at) == name { return }
+  @names.insert(at, name)
+  @names.truncate(@count)
+}
