@@ -1,7 +1,7 @@
 // The lowest few of the names that a search has found. They're kept in order as they come, so that
 // each report can be judged without sorting all that's been found.
-import ./spans { Cut }
-import ./tally { is_ascending }
+import ./spans { Cut, Span }
+import ./tally { Answer, is_ascending }
 
 pub type Count = Int where 1 <= it <= 1_000_000_000
 
@@ -21,4 +21,19 @@ pub fn Page.add(edit self, name: Str) {
   if @names.get(at) == name { return }
   @names.insert(at, name)
   @names.truncate(@count)
+}
+
+// Keeps just the parts of the unsearched stretches in which a name for this page could be hiding.
+pub fn Page.answer(self, unsearched: [Span]) -> Answer {
+  end = @end()
+  Answer {
+    matches: @names,
+    unsearched: unsearched.map(span => span.part_below(end)).filter(span => not span.is_empty()),
+  }
+}
+
+// Being full isn't enough, since a lower name's report may be late or lost.
+pub fn Page.is_complete(self, unsearched: [Span]) -> Bool {
+  end = @end()
+  unsearched.all(span => end.is_at_most(span.from))
 }

@@ -375,7 +375,7 @@ fn Peer.ask(edit self, id: SearchId, now: Int, edit outbox: Outbox) {
   // Only a range search fans out, and only over names that were unsearched.
   claim before Peer.fan_out(span: asked) {
     (old @searches).get(id) is some(earlier)
-      and earlier.question is :range(_)
+      and earlier.question is :range(_, _)
       and every name: Text {
         if asked.has(name) { any_has(earlier.tally.unsearched, name) }
       }
@@ -384,7 +384,10 @@ fn Peer.ask(edit self, id: SearchId, now: Int, edit outbox: Outbox) {
   search = @searches.get(id) else panic("the search is under way")
   query = Query { id, origin: @me() }
   match search.question {
-    :range(_) => for span in copy search.tally.unsearched {
+    :range(_, none) => for span in copy search.tally.unsearched {
+      @fan_out(query, span, now, edit outbox)
+    }
+    :range(_, some(_)) => for span in search.answer().unsearched {
       @fan_out(query, span, now, edit outbox)
     }
     :nearest(target) => @close_in(query, target, now, edit outbox)

@@ -170,12 +170,20 @@ fn Peer.asks(edit self, now: Int) -> List<Text> {
 }
 
 test "a range search asks again about just the stretches that are unsearched" {
-  var peer = searching(:range(Span.inclusive("b", "z")))
+  var peer = searching(:range(Span.inclusive("b", "z"), none))
   expect peer.asks(56).is_empty()
   expect peer.asks(57) == ["[b, m)", "[x, z]"]
 
   _ = peer.replies(contact("d", 3), :report(SearchId(0), Span.inclusive("d", "f")), 60)
   expect peer.asks(107) == ["[b, d)", "(f, m)", "[x, z]"]
+}
+
+test "once its page is full, a search asks again only about what's before the last match" {
+  var peer = searching(:range(Span.inclusive("b", "z"), 2))
+  expect peer.asks(57) == ["[b, m)", "[x, z]"]
+
+  _ = peer.replies(contact("d", 3), :report(SearchId(0), Span.inclusive("d", "f")), 60)
+  expect peer.asks(107) == ["[b, d)", "(f, m)"]
 }
 
 test "a nearest search asks again for its target, and not about all that's unsearched" {
@@ -186,7 +194,7 @@ test "a nearest search asks again for its target, and not about all that's unsea
 test "a try that's due at the deadline still counts what the origin holds" {
   var peer = Peer.newcomer(contact("m", 1), 0), outbox = Outbox {}
   deadline = Deadline { began_at: 0, ends_at: 50 }
-  peer.start_search(SearchId(0), :range(Span.inclusive("m", "p")), deadline, 0, edit outbox)
+  peer.start_search(SearchId(0), :range(Span.inclusive("m", "p"), none), deadline, 0, edit outbox)
   offer(edit peer, peer.me(), 10)
   peer.on_alarm(SearchId(0), 50, edit outbox)
   [(_, answer)] = outbox.answers else panic("the search ends once")

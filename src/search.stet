@@ -1,25 +1,31 @@
 // A search, as the peer that started it keeps it.
 import ./deadline { Deadline }
+import ./page { Count, Page }
 import ./spans { Span }
 import ./tally { Answer, Tally, any_has, is_ascending, is_unbeaten }
 
 // A search with no deadline ends with what it has once it has had no report for this many ticks.
 const patience = 300
 
-pub type Question = range(Span) | nearest(Text)
+pub type Question = range(Span, first: Count?) | nearest(Text)
 
 // The names that could be in the answer.
 pub fn Question.scope(self) -> Span {
   match self {
-    :range(span) => span
+    :range(span, _) => span
     :nearest(_) => Span.everything()
   }
+}
+
+pub fn Question.first(self) -> Count? {
+  if self is :range(_, first) { first } else { none }
 }
 
 pub type Search {
   pub readonly question: Question,
   pub readonly deadline: Deadline?,
   pub readonly tally: Tally,
+  pub readonly page: Page?,  // Only a search for the first few names has one.
   pub readonly heard_at: Int,
 }
   claim @tally.range == @question.scope()
@@ -32,7 +38,8 @@ pub fn Search.new(question: Question, deadline: Deadline?, now: Int) -> Search {
     any_has(result.tally.unsearched, name) == question.scope().has(name)
   }
 
-  Search { question, deadline, tally: Tally.new(question.scope()), heard_at: now }
+  page = question.first().map(count => Page.new(count))
+  Search { question, deadline, tally: Tally.new(question.scope()), page, heard_at: now }
 }
 
 // A report takes just the names that it covers off the unsearched ones, and finds only its sender.
@@ -49,6 +56,7 @@ pub fn Search.record(edit self, peer: Str, covered: Span, now: Int) {
   claim is_recorded(old self, self, peer, covered) and @heard_at == now
 
   @tally.record(peer, covered)
+  if edit @page is some(page) and @tally.found.has(peer) { page.add(peer) }
   @heard_at = now
 }
 
@@ -59,7 +67,8 @@ pub fn Search.is_over(self, now: Int) -> Bool {
     == (@answer().unsearched.is_empty() or (@deadline is none and now - @heard_at >= 300))
 
   is_complete = match @question {
-    :range(_) => @tally.unsearched.is_empty()
+    :range(_, _) if @page is some(page) => page.is_complete(@tally.unsearched)
+    :range(_, _) => @tally.unsearched.is_empty()
     :nearest(target) => @tally.nearest(target).unsearched.is_empty()
   }
 
@@ -70,7 +79,9 @@ pub fn Search.is_over(self, now: Int) -> Bool {
 pub spec fn is_answer(answer: Answer, search: Search) -> Bool {
   is_ascending(answer.matches) and every name: Text {
     matters = match search.question {
-      :range(span) => span.has(name)
+      :range(span, none) => span.has(name)
+      :range(span, some(count)) =>
+        span.has(name) and search.tally.found.count(other => other < name) < count
       :nearest(target) => is_unbeaten(search.tally.found, target, name)
     }
 
@@ -83,7 +94,8 @@ pub fn Search.answer(self) -> Answer {
   claim is_answer(result, self)
 
   match @question {
-    :range(_) => @tally.answer()
+    :range(_, _) if @page is some(page) => page.answer(@tally.unsearched)
+    :range(_, _) => @tally.answer()
     :nearest(target) => @tally.nearest(target)
   }
 }
@@ -103,7 +115,7 @@ pub proof fn a_later_answer_is_no_worse(before: Search, after: Search) {
     if any_has(after.answer().unsearched, name) { any_has(before.answer().unsearched, name) }
   }
 
-  claim if before.question is :range(_) {
+  claim if before.question is :range(_, none) {
     every name in before.answer().matches { after.answer().matches.has(name) }
   }
 }

@@ -1,7 +1,9 @@
 import ./helpers { ask, network_of, numbered, wait_for_answer, within }
 import ./network { Network }
 
-fn between(low: Str?, high: Str?) -> Question { :range(Span.inclusive(low, high)) }
+fn between(low: Str?, high: Str?, first: Count? = none) -> Question {
+  :range(Span.inclusive(low, high), first)
+}
 
 fn Answer.gaps(self) -> List<Text> { @unsearched.map(span => span.notation()) }
 
@@ -157,4 +159,46 @@ test "a report counts even if it comes several tries late" {
   network.wait(400)
   expect network.take_outcomes().is_empty()
   expect wait_for_answer(edit network, id) == Answer { matches: ["b"], unsearched: [] }
+}
+
+test "the first few names are the lowest in the range, whichever peer asks" {
+  var network = perfect_eight()
+  names = network.names()
+  for origin in names {
+    for low in ["A", "a", "cc", "g"] {
+      in_range = names.filter(name => low <= name <= "g")
+      for count in 1..=8 {
+        expect ask(edit network, origin, between(low, "g", count))
+          == Answer { matches: in_range.first_items(count), unsearched: [] }
+      }
+    }
+  }
+}
+
+fn Search.hear(edit self, peer: Str, next: Str) {
+  @record(peer, Span { from: :before(peer), to: :before(next) }, 0)
+}
+
+test "a full page isn't complete until every name before its last has been searched" {
+  var search = Search.new(between("a", "z", 2), none, 0)
+  search.hear("g", "h")
+  search.hear("d", "e")
+  expect not search.is_over(0)
+  expect search.answer().matches == ["d", "g"] and search.answer().gaps() == ["[a, d)", "[e, g)"]
+
+  search.hear("a", "b")
+  expect not search.is_over(0)
+  expect search.answer().matches == ["a", "d"] and search.answer().gaps() == ["[b, d)"]
+
+  search.hear("b", "c")
+  expect search.is_over(0)
+  expect search.answer() == Answer { matches: ["a", "b"], unsearched: [] }
+}
+
+test "neither a repeated report nor one from below the range takes up room on a page" {
+  var search = Search.new(between("b", "z", 2), none, 0)
+  search.hear("a", "c")
+  for _ in 0..2 { search.hear("c", "d") }
+  expect not search.is_over(0)
+  expect search.answer().matches == ["c"] and search.answer().gaps() == ["[d, z]"]
 }
