@@ -1,16 +1,5 @@
 // Runs scripts whose searches have `within`, and expects exactly what they print.
-import ./runner { Runner }
-import ./script
-
-fn output_of(lines: [Str]) -> Text {
-  var runner = Runner.new(1)
-  for line in script.parse(lines.join("\n")) { runner.run(line) }
-  runner.finish()
-  runner.take_output().trim_suffix("\n")
-}
-
-// Each message takes one tick, so the counts don't depend on the seed.
-fn settled(names: Str) -> Text { "delay 1\njoin {names}\nwait 400" }
+import ./helpers { output_of, settled }
 
 test "a range search that's lost is complete on its second try" {
   expect output_of([settled("a b"), "loss 100", "range * * within 500 &", "wait 10", "loss 0"])

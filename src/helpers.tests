@@ -2,6 +2,8 @@
 import ./deadline { Deadline }
 import ./messages { SearchId }
 import ./network { Network }
+import ./runner { Runner }
+import ./script
 import ./search { Question }
 import ./spans { Cut }
 import ./tally { Answer }
@@ -33,6 +35,16 @@ pub fn wait_for_answer(edit network: Network, id: SearchId) -> Answer {
     network.wait(1)
   }
 }
+
+pub fn output_of(lines: [Str]) -> Text {
+  var runner = Runner.new(1)
+  for line in script.parse(lines.join("\n")) { runner.run(line) }
+  runner.finish()
+  runner.take_output().trim_suffix("\n")
+}
+
+// Each message takes one tick, so the counts don't depend on the seed.
+pub fn settled(names: Str) -> Text { "delay 1\njoin {names}\nwait 400" }
 
 // Expects that no name is in the territories of two peers that have joined. `names` is sorted.
 pub fn expect_one_holder(network: Network, names: [Text]) {

@@ -218,9 +218,12 @@ test "a mistake in the script exits with 1" with scenarios {
   with_tool(() => {
     expect run_command("", input: "join a\nshow\nloss")
       == refusal("line 3: expected loss PERCENT, from 0 to 100")
-    expect run_command("", input: "join a\nrange * *\nrange * * within 0\n") == refusal(
-      "line 3: expected range LOW HIGH [from NAME] [within TICKS] [&], with TICKS from 1 to 1000000000"
-    )
+    for option in ["within 0", "first 0"] {
+      expect run_command("", input: "join a\nrange * *\nrange * * {option}\n") == refusal(
+        "line 3: expected range LOW HIGH [first COUNT] [from NAME] [within TICKS] [&], with COUNT and TICKS from 1 to 1000000000"
+      )
+    }
+
     expect run_command("", input: "join a\njoin b a") == refusal("line 2: a is already running")
     expect run_command("", input: "range a b") == refusal("line 1: no peer is running")
     for line in ["crash b", "isolate a b", "show b", "nearest a from b"] {

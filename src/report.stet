@@ -5,7 +5,10 @@ import ./tally { Answer }
 
 pub fn search_title(wanted: Wanted, origin: Str) -> Text {
   match wanted {
-    :range(low, high) => "range {low else "*"} {high else "*"} from {origin}"
+    :range(low, high, first) => {
+      option = first.map(count => " first {count}") else ""
+      "range {low else "*"} {high else "*"}{option} from {origin}"
+    }
     :nearest(target) => "nearest {target} from {origin}"
   }
 }
@@ -32,7 +35,7 @@ fn label(wanted: Wanted, name: Str) -> Str {
   match wanted {
     :nearest(target) if name < target => "below"
     :nearest(target) if name > target => "above"
-    :nearest(_) | :range(_, _) => "match"
+    :nearest(_) | :range(_, _, _) => "match"
   }
 }
 

@@ -152,7 +152,7 @@ fn Runner.search(edit self, wanted: Wanted, named_origin: Text?, within: TimeLim
 
 fn question_for(wanted: Wanted) -> Question {
   match wanted {
-    :range(low, high) => :range(Span.inclusive(low, high), none)
+    :range(low, high, first) => :range(Span.inclusive(low, high), first)
     :nearest(target) => :nearest(target)
   }
 }

@@ -1,11 +1,12 @@
 // Reads a script, which has one command on each line.
 import ./network { Delay, Percent }
+import ./page { Count }
 
 pub type Ticks = Int where 0 <= it <= 1_000_000_000
 pub type TimeLimit = Int where 1 <= it <= 1_000_000_000
 
 // An end that's none is open.
-pub type Wanted = range(low: Text?, high: Text?) | nearest(Text)
+pub type Wanted = range(low: Text?, high: Text?, first: Count?) | nearest(Text)
 
 pub type Command =
   | join(List<Text>)
@@ -35,7 +36,7 @@ table Verb | usage: Str {
   delay    | "delay TICKS, from 1 to 1000000000"
   wait     | "wait TICKS, from 0 to 1000000000"
   settle   | "settle"
-  range    | "range LOW HIGH [from NAME] [within TICKS] [&], with TICKS from 1 to 1000000000"
+  range    | "range LOW HIGH [first COUNT] [from NAME] [within TICKS] [&], with COUNT and TICKS from 1 to 1000000000"
   nearest  | "nearest NAME [from NAME] [within TICKS] [&], with TICKS from 1 to 1000000000"
   show     | "show [NAME...]"
 }
@@ -81,8 +82,9 @@ fn parse_command(verb: Verb, operands: [Str]) -> Command? {
     (:wait, [number]) => :wait(try Ticks.of(try number.to_int()))
     (:settle, []) => :settle
     (:range, [low, high, ..]) => {
-      (origin, within) = try parse_options(operands[2..])
-      :search(parse_range(low, high), origin.map(name => parse_name(name)), within)
+      (first, options) = try parse_first(operands[2..])
+      (origin, within) = try parse_options(options)
+      :search(parse_range(low, high, first), origin.map(name => parse_name(name)), within)
     }
     (:nearest, [target, ..]) => {
       (origin, within) = try parse_options(operands[1..])
@@ -90,6 +92,14 @@ fn parse_command(verb: Verb, operands: [Str]) -> Command? {
     }
     (:show, _) => :show(parse_names(operands))
     else => none
+  }
+}
+
+// Reads `[first COUNT]`, and returns the words after it too.
+fn parse_first(words: [Str]) -> (Count?, [Str])? {
+  match words {
+    ["first", number, ..] => (try Count.of(try number.to_int()), words[2..])
+    else => (none, words)
   }
 }
 
@@ -104,12 +114,12 @@ fn parse_options(words: [Str]) -> (Str?, TimeLimit?)? {
   }
 }
 
-fn parse_range(low: Str, high: Str) -> Wanted {
+fn parse_range(low: Str, high: Str, first: Count?) -> Wanted {
   if low != "*" and high != "*" and low > high {
     fail BadLine { message: "{low} comes after {high}" }
   }
 
-  :range(parse_end(low), parse_end(high))
+  :range(parse_end(low), parse_end(high), first)
 }
 
 fn parse_end(word: Str) -> Text? {

@@ -5,7 +5,7 @@ fn complaint(script: [u8]) -> Text {
   "none"
 }
 
-const range_form = "range LOW HIGH [from NAME] [within TICKS] [&], with TICKS from 1 to 1000000000"
+const range_form = "range LOW HIGH [first COUNT] [from NAME] [within TICKS] [&], with COUNT and TICKS from 1 to 1000000000"
 const nearest_form = "nearest NAME [from NAME] [within TICKS] [&], with TICKS from 1 to 1000000000"
 
 test "each command is read" {
@@ -23,18 +23,18 @@ test "each command is read" {
     ]
 
   expect commands("range a a\nrange * from from from\nnearest é from a") == [
-    :search(:range("a", "a"), none, none),
-    :search(:range(none, "from"), "from", none),
+    :search(:range("a", "a", none), none, none),
+    :search(:range(none, "from", none), "from", none),
     :search(:nearest("é"), "a", none),
   ]
 }
 
 test "a search may have a time limit, and within and from are still names" {
   cases: List<(Text, Command)> = [
-    ("range a b within 1", :search(:range("a", "b"), none, 1)),
+    ("range a b within 1", :search(:range("a", "b", none), none, 1)),
     ("nearest a from b within 1000000000 &", :search(:nearest("a"), "b", 1_000_000_000)),
-    ("range 5 within", :search(:range("5", "within"), none, none)),
-    ("range within within from within", :search(:range("within", "within"), "within", none)),
+    ("range 5 within", :search(:range("5", "within", none), none, none)),
+    ("range within within from within", :search(:range("within", "within", none), "within", none)),
     ("nearest from within 5", :search(:nearest("from"), none, 5)),
     ("nearest within from within within 5", :search(:nearest("within"), "within", 5)),
   ]
@@ -62,6 +62,46 @@ test "a bad time limit, or one in the wrong place, is answered with the form" {
 
   expect complaint("range a b {tail}") == "1: expected {range_form}"
   expect complaint("nearest a {tail}") == "1: expected {nearest_form}"
+}
+
+test "a range may have a count, and first is still a name" {
+  cases: List<(Text, Command)> = [
+    ("range a b first 1", :search(:range("a", "b", 1), none, none)),
+    ("range * * first 1000000000 within 5 &", :search(:range(none, none, 1_000_000_000), none, 5)),
+    ("range 5 first", :search(:range("5", "first", none), none, none)),
+    ("range a first from first", :search(:range("a", "first", none), "first", none)),
+    ("range first * first 2 from first within 9", :search(:range("first", none, 2), "first", 9)),
+    ("nearest first from first", :search(:nearest("first"), "first", none)),
+  ]
+
+  for (line, command) in cases { expect commands(line) == [command] }
+}
+
+test "a bad count, or one in the wrong place, is answered with the form" {
+  tail = each(
+    "first 0",
+    "first -1",
+    "first 1000000001",
+    "first 99999999999999999999",
+    "first 1.5",
+    "first 1,000",
+    "first *",
+    "first",
+    "first &",
+    "first from a",
+    "first 5 first 5",
+    "first 5 within 0",
+    "first 5 within 5 from a",
+    "from a first 5",
+    "within 5 first 5",
+    "& first 5",
+  )
+
+  expect complaint("range a b {tail}") == "1: expected {range_form}"
+}
+
+test "a nearest search takes no count" {
+  expect complaint("nearest a first 1") == "1: expected {nearest_form}"
 }
 
 test "comments, blank lines and Windows line endings are skipped" {
