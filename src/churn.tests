@@ -39,9 +39,10 @@ type Step =
   | stall(Stall)
 
 type TimeLimit = Int where 1 <= it <= 1000
+type Count = Int where 1 <= it <= 12
 
 // How a search is asked for. With no origin, its line has no `from`.
-data Options { origin: Int?, within: TimeLimit? = none }
+data Options { origin: Int?, within: TimeLimit? = none, first: Count? = none }
 
 type Sought = range(low: Pick?, high: Pick?) | nearest(target: Pick)
 
@@ -72,6 +73,13 @@ data Watched {
 fn Watched.title(self) -> Text { "{@command} from {@origin}" }
 
 fn Watched.can_move(self) -> Bool { @options.within is not none and @options.origin is none }
+
+// Once a search with `first` has its count of matches, no name after this one matters.
+fn Watched.page_end(self, matches: [Text]) -> Text? {
+  count = try @options.first
+  expect matches.size <= count
+  matches.get(count - 1)
+}
 
 // Whether a search has to account for a running peer, as rule 4 says. It's excused only if it has
 // lost its territory after 160 ticks of faults that could have kept it from being heard.
@@ -185,7 +193,8 @@ fn between(low: Text?, high: Text?) -> Stretch {
 }
 
 fn World.range(edit self, options: Options, low: Str, high: Str) {
-  @search(options, "range {low} {high}", between(limit(low), limit(high)), none)
+  first = options.first.map(count => " first {count}") else ""
+  @search(options, "range {low} {high}{first}", between(limit(low), limit(high)), none)
 }
 
 fn World.search(edit self, options: Options, command: Str, range: Stretch, target: Text?) {
@@ -225,7 +234,12 @@ fn World.expect_progress(edit self) {
     expect not answer.unsearched.is_empty()
     if search.progress is some(earlier) and earlier != answer {
       expect answer.unsearched.all(gap => earlier.unsearched.any(wider => wider.covers(gap)))
-      if search.target is none { expect earlier.matches.all(name => answer.matches.has(name)) }
+      if search.target is none {
+        end = search.page_end(answer.matches)
+        expect earlier.matches.all(
+          name => answer.matches.has(name) or (end is some(last) and last < name)
+        )
+      }
     }
 
     search.progress = answer
@@ -295,6 +309,11 @@ fn World.check(edit self, printed: Printed) {
     )
 
     expect matches.all(name => name == range.low or name == range.high)
+  }
+
+  if search.page_end(matches) is some(last) {
+    expect range.has(last)
+    range = between(range.low, last)
   }
 
   for name in @cast {
@@ -423,6 +442,43 @@ test "a search with a deadline ends on time, loses no ground and passes over no 
 
     world.wait(1)
     world.range(Options { origin: none, within: 1000 }, "*", "*")
+    world.wait(round.pause.ticks)
+  }
+
+  world.expect_recovery()
+}
+
+data PageRound {
+  step: Step,
+  low: Pick?,
+  high: Pick?,
+  first: Count,
+  origin: Pick?,
+  within: TimeLimit?,
+  pause: Pause,
+}
+
+type PageRounds = List<PageRound> where it.size <= 20
+
+test "a search with first keeps to its count, and passes over no peer before its last match" (
+  seed: u16,
+  is_crowded: Bool,
+  loss: Percent,
+  rounds: PageRounds,
+) {
+  set_time_limit(120s)
+  var world = World.new(seed, if is_crowded { crowd() } else { letters() })
+  world.act(:join(first_peers))
+  world.wait(100)
+  world.run("loss {loss / 4}")
+  for round in rounds {
+    world.take_step(round.step)
+    world.seek(:range(round.low, round.high), Options {
+      origin: round.origin.map(at => Int(at)),
+      within: round.within,
+      first: round.first,
+    })
+
     world.wait(round.pause.ticks)
   }
 
