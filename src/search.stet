@@ -1,6 +1,8 @@
 // A search, as the peer that started it keeps it.
 import ./deadline { Deadline }
-import ./page { Count, Page }
+import ./page {
+  Count, Page, a_page_ends_after_the_first_few, finding_more_lets_no_name_back, is_among_first,
+}
 import ./spans { Span }
 import ./tally { Answer, Tally, any_has, is_ascending, is_unbeaten }
 
@@ -29,6 +31,8 @@ pub type Search {
   pub readonly heard_at: Int,
 }
   claim @tally.range == @question.scope()
+  claim @page?.count == @question.first()
+  claim if @page is some(page) { page.is_start_of(@tally.found) }
 
 pub fn Search.new(question: Question, deadline: Deadline?, now: Int) -> Search {
   claim result.question == question
@@ -81,7 +85,7 @@ pub spec fn is_answer(answer: Answer, search: Search) -> Bool {
     matters = match search.question {
       :range(span, none) => span.has(name)
       :range(span, some(count)) =>
-        span.has(name) and search.tally.found.count(other => other < name) < count
+        span.has(name) and is_among_first(search.tally.found, count, name)
       :nearest(target) => is_unbeaten(search.tally.found, target, name)
     }
 
@@ -92,6 +96,25 @@ pub spec fn is_answer(answer: Answer, search: Search) -> Bool {
 
 pub fn Search.answer(self) -> Answer {
   claim is_answer(result, self)
+
+  // It never has too many matches, and leaves a name out only if that's after a full count of them.
+  claim if @question is :range(_, some(count)) {
+    result.matches.size <= count and every name: Text {
+      could_match = @tally.found.has(name) or any_has(@tally.unsearched, name)
+      is_listed = result.matches.has(name) or any_has(result.unsearched, name)
+      if could_match and not is_listed {
+        result.matches.size == count and result.matches[count - 1] < name
+      }
+    }
+  }
+
+  if @page is some(page) {
+    prove every name: Text {
+      is_among_first(@tally.found, page.count, name) == not page.end().is_below(name)
+    } by {
+      a_page_ends_after_the_first_few(page, @tally.found, name)
+    }
+  }
 
   match @question {
     :range(_, _) if @page is some(page) => page.answer(@tally.unsearched)
@@ -117,5 +140,22 @@ pub proof fn a_later_answer_is_no_worse(before: Search, after: Search) {
 
   claim if before.question is :range(_, none) {
     every name in before.answer().matches { after.answer().matches.has(name) }
+  }
+
+  // A match leaves a page only once there are enough lower ones to fill it.
+  claim if before.question is :range(_, some(count)) {
+    every name in before.answer().matches {
+      after.answer().matches.has(name) == is_among_first(after.tally.found, count, name)
+    }
+  }
+
+  if before.question is :range(_, some(count)) {
+    prove every name: Text {
+      if is_among_first(after.tally.found, count, name) {
+        is_among_first(before.tally.found, count, name)
+      }
+    } by {
+      finding_more_lets_no_name_back(before.tally.found, after.tally.found, count, name)
+    }
   }
 }
