@@ -22,7 +22,7 @@
 6. The same script and seed always give the same output.
 7. A search with `within` is printed exactly once, and never later than its deadline.
 8. Asking again never loses ground. While a search stays at one origin, no name goes back to being
-   unsearched, and a range search drops no match.
+   unsearched, and a range search drops no match that's still in its range (see rule 10).
 9. Rules 2 and 4 hold however many tries a search takes. It has to account for the peers that had
    joined when it first began.
 10. A search with `first` never prints more than COUNT matches, and they're the lowest that it found.

@@ -54,6 +54,27 @@ To get the best answer by a deadline, add `within`. The search then keeps trying
 
 Both searches find dan on a later try, and the second lasts until cat's gap has been mended.
 
+To fetch a page at a time, add `first`:
+
+    $ tmp/main <<'END'
+    join ann bob cat dan eve fay gus hal
+    settle
+    range b * first 3
+    range dan! * first 3
+    END
+    settled after 20 ticks
+    range b * first 3 from ann: complete after 9 ticks
+      match bob
+      match cat
+      match dan
+    range dan! * first 3 from ann: complete after 13 ticks
+      match eve
+      match fay
+      match gus
+
+A range includes LOW, so the next page starts at the last name with `!` added. No name can come
+between dan and `dan!`. You've reached the end when a complete page is short, or ends with HIGH.
+
 ## Scripts
 `tmp/main [SCRIPT] [--seed N]` reads a file or standard input. The same seed gives the same output.
 It exits with 1 for a mistake in the script, 2 for a bad option or file, and 3 if output was lost.
@@ -68,7 +89,7 @@ It exits with 1 for a mistake in the script, 2 for a bad option or file, and 3 i
 | `delay TICKS` | Has each message take from 1 to this many ticks. It starts at 5. |
 | `wait TICKS` | Lets time pass. |
 | `settle` | Waits until the peers that aren't cut off have mended every level, and no earlier fault is about to undo that. |
-| `range LOW HIGH [from NAME] [within TICKS]` | Finds the peers from LOW to HIGH, including both. Either may be `*`. |
+| `range LOW HIGH [first COUNT] [from NAME] [within TICKS]` | Finds the peers from LOW to HIGH, including both, or just the first COUNT of them. Either end may be `*`. |
 | `nearest NAME [from NAME] [within TICKS]` | Finds that peer, or else the closest one below it and above it. |
 | `show [NAME...]` | Prints these peers' pointers at each level, or everyone's. |
 
@@ -90,6 +111,18 @@ Without `within`, a search asks once, and gives up about 300 ticks after its las
 Among 1,000 peers, at least 99 in 100 searches for 100 names are complete `within 1500` at 5% loss.
 Just after a tenth of the peers crash, with no loss, all are complete `within 1000`, and they find
 at least 99% of the live peers `within 300`.
+
+## Asking for the first few
+With `first COUNT`, from 1 to 1,000,000,000, a range search prints at most COUNT matches:
+- It's complete as soon as it has found COUNT peers and searched every name before the last of them.
+  It doesn't wait for the rest of the range, or list it.
+- If it finds COUNT but can't cover a stretch before the last, it gives up or runs out like any
+  search, as incomplete, and lists that stretch. Peers that belong on the page may be in there, so
+  ask again, or use `within`, before you go on to the next page.
+- If it finds fewer, it ends just as it would without `first`.
+
+Among 1,000 peers at 5% loss, a page of ten with `within` takes about 110 ticks on average, as does a
+range of just those ten. Its first try still goes to every peer from LOW to HIGH.
 
 ## What counts as failed, and how slow the network may be
 **A peer that's cut off for long enough counts as failed,** since the others can't tell it from one
@@ -137,6 +170,9 @@ is about one peer's step, and none covers the simulated network.
 - A range search's matches are sorted, with no duplicates and no names outside the range.
 - A name in the range is unsearched exactly when no report that covers it has been recorded. So a
   lost branch is left as unsearched, and no match is inside an unsearched stretch.
+- A search with `first` never has more than COUNT matches, and they're the lowest names reported.
+  Once it has COUNT, its range ends at the last of them. It leaves out nothing before that, so it
+  isn't complete while a lower peer could be hiding, and it's over as soon as none could.
 - A nearest search keeps just the closest name reported on each side, and just the unsearched
   stretches where a closer one could be.
 - A report that reaches a running search is recorded, and the origin gives that tally's answer.
@@ -144,12 +180,13 @@ is about one peer's step, and none covers the simulated network.
 
 **Deadlines.**
 - While a search stays at one origin, no message, beat or new try makes a name unsearched again, or
-  drops a range search's match. The rules about answers hold however many tries it takes.
+  drops a range search's match, unless it has `first` and has found COUNT lower ones. The rules about
+  answers hold however many tries it takes.
 - The origin gives one answer when a search ends, and none before or after that.
 - Silence doesn't end a search that has a deadline, and an alarm at its deadline does. The time set
   for the next alarm never steps over the deadline or a try. Ringing it on time is only tested.
 - A range search asks again only about names that are unsearched. That it asks about all of them,
-  and that a nearest search asks only for its target, are only tested.
+  but none beyond a full page, and that a nearest search asks only for its target, are only tested.
 
 **Leases.**
 - A peer comes to vouch for another name only by a handover or a grant whose lease is still running,
@@ -174,6 +211,8 @@ These are only tested:
 - **A search with `within` is printed exactly once, and never after its deadline,** and a crash
   moves it as described above. Random scripts with all of those faults check that at every tick, and
   that such a search passes over no peer. test/within.sh checks the figures for 1,000 peers.
+- **A search with `first` passes over no peer before its last match,** and prints no more than it
+  should. Random scripts check that too, and test/first.sh pages through 1,000 peers.
 - **A partition stops just the messages that would cross it.**
 - **Reading the script, starting a search, handing each message to its rule, and printing.** The
   random scripts go in as text, and are judged by what's printed. test/run.sh tries 2,000 peers.

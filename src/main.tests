@@ -79,6 +79,23 @@ test "the README's example of within prints just what it shows" with scenarios {
   })
 }
 
+test "the README's example of first prints just what it shows" with scenarios {
+  with_tool(() => {
+    script = [eight, "settle", "range b * first 3", "range dan! * first 3"]
+    expect run_command("", input: script.join("\n")).stdout.lines().join("\n") == """
+      settled after 20 ticks
+      range b * first 3 from ann: complete after 9 ticks
+        match bob
+        match cat
+        match dan
+      range dan! * first 3 from ann: complete after 13 ticks
+        match eve
+        match fay
+        match gus
+      """
+  })
+}
+
 test "a nearest search says which side each name is on" with scenarios {
   with_tool(
     () => expect_output(

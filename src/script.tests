@@ -100,6 +100,12 @@ test "a bad count, or one in the wrong place, is answered with the form" {
   expect complaint("range a b {tail}") == "1: expected {range_form}"
 }
 
+test "no name has a character below !, so adding that to a page's last name skips nobody" {
+  name = "a{Char(u8(each(0..33)))}b"
+  parsed = commands("join {name}") catch _ { return }
+  expect parsed == [:join(["a", "b"])]
+}
+
 test "a nearest search takes no count" {
   expect complaint("nearest a first 1") == "1: expected {nearest_form}"
 }
