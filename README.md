@@ -156,14 +156,19 @@ These limits were measured with 200 and 1,000 peers, and no loss:
 The proofs hold whatever messages arrive and in whatever order. Apart from the one about loops, each
 is about one peer's step, and none covers the simulated network.
 
+A peer's *cell* is the names from its own up to its right neighbor's, and for the lowest peer, all
+those below it too. Its *territory* is the names that it holds a lease on, where it can vouch that
+there's no other peer. Once the peers have settled, the two are the same.
+
 **Pointers.** Every left pointer leads to a smaller name, and every right pointer to a larger one.
 
 **Carrying a search.**
 - A peer that's asked about a range passes each of its names on in exactly one branch, apart from
   those in its own cell, which it reports on. No name is both passed on and reported on.
-- A report covers just the names that were asked about and are in the sender's territory. That has
-  the sender's own name, and never a neighbor's.
+- A report covers just the names that were asked about and are in the sender's territory. A
+  territory always has its peer's own name, and never a neighbor's.
 - A nearest search is passed on toward its target until it reaches a peer whose cell has it.
+  Asking the next peer above the target is only tested.
 - Neither a branch nor that route ever comes back to a peer, even while pointers are broken.
 
 **Answers.**
@@ -171,30 +176,33 @@ is about one peer's step, and none covers the simulated network.
 - A name in the range is unsearched exactly when no report that covers it has been recorded. So a
   lost branch is left as unsearched, and no match is inside an unsearched stretch.
 - A search with `first` never has more than COUNT matches, and they're the lowest names reported.
-  Once it has COUNT, its range ends at the last of them. It leaves out nothing before that, so it
-  isn't complete while a lower peer could be hiding, and it's over as soon as none could.
+  Once it has COUNT, its range ends at the last of them. It lists every unsearched stretch before
+  that, and none after.
 - A nearest search keeps just the closest name reported on each side, and just the unsearched
   stretches where a closer one could be.
-- A report that reaches a running search is recorded, and the origin gives that tally's answer.
+- A report that reaches a running search is recorded, and counts in its answer.
 - An answer is called "complete" exactly when it has no unsearched stretch.
 
 **Deadlines.**
-- While a search stays at one origin, no message, beat or new try makes a name unsearched again, or
-  drops a range search's match, unless it has `first` and has found COUNT lower ones. The rules about
-  answers hold however many tries it takes.
+- While a search stays at one origin, no name becomes unsearched again. Nor does a range search drop
+  a match, unless it has `first` and has found COUNT lower ones. The rules about answers hold
+  however many tries it takes.
 - The origin gives one answer when a search ends, and none before or after that.
-- Silence doesn't end a search that has a deadline, and an alarm at its deadline does. The time set
-  for the next alarm never steps over the deadline or a try. Ringing it on time is only tested.
+- The rule that gives up after 300 silent ticks never ends a search that has a deadline.
+- An alarm at the deadline ends the search, and the next alarm is never set for later than the
+  deadline or the next try.
 - A range search asks again only about names that are unsearched. That it asks about all of them,
   but none beyond a full page, and that a nearest search asks only for its target, are only tested.
 
 **Leases.**
-- A peer comes to vouch for another name only by a handover or a grant whose lease is still running,
-  and it gives its territory up at the first beat after the lease ends.
-- When it shares names out, each one is either kept or handed over once, on the same lease. Sending
-  a handover again is only tested.
-- The entry's board grants a bid only if it has been open for 220 ticks, and nobody else's ping or
-  bid for those names has reached that peer in that time.
+- The first peer starts with every name. After that, a territory gains a name only by a handover or
+  a grant whose lease is still running. A peer keeps just its own name from its first heartbeat
+  after the lease ends.
+- When a peer shares names out, each one is either kept or handed over once, on the same lease.
+  Sending a handover again is only tested.
+- The entry's board approves a bid only if the board is at least 220 ticks old, and has had nobody
+  else's ping or bid for those names in the last 220. That the entry grants only the approved bids,
+  and that a new entry starts a new board, are only tested.
 
 The compiler also checks that a run uses no clock, system randomness or other input, so the script
 and the seed decide its output.
@@ -208,6 +216,9 @@ These are only tested:
 - **Once the faults stop, the peers mend every level,** and searches are complete again. The same
   scripts end by comparing the pointers with a plain model of a skip graph. Another test
   checks that nothing changes once they count as settled.
+- **A search ends on the tick that it's complete,** with or without `first`. Otherwise it lasts
+  until its deadline, or with none, until 300 silent ticks have passed. The rule for when a search
+  is over is proved, but not that the origin always follows it, or that its alarms ring on time.
 - **A search with `within` is printed exactly once, and never after its deadline,** and a crash
   moves it as described above. Random scripts with all of those faults check that at every tick, and
   that such a search passes over no peer. test/within.sh checks the figures for 1,000 peers.
