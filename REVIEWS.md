@@ -60,3 +60,44 @@ README.md or NOTES.md allows each of these, but they could hurt a user. `;` sepa
 - 10,000 peers: joined in either order, 99% crashed, all but one restarted, split in half, blacked
   out, and with the entry crashing as they join. One page of 49,999 among 50,000.
 - 200 peers under lasting loss of up to 90%, or delays of up to 1,000: none was left out in silence.
+
+## 2027-01-08, a second look at the same code (22d6db5)
+
+No new bug. The one above, at `delay 40`, is still there.
+
+### For the owner to decide
+README.md or NOTES.md allows each of these, but they could hurt a user. `;` separates lines here.
+- **A cut-off peer can vanish from "complete" answers well before README.md's "some 450 ticks".**
+  `join a b c; crash b; wait 150; isolate c; wait 270; heal; range * *` is complete with just a.
+  With other crashes and joins around, a cut of 230 ticks was enough, and none of 220 or less was.
+  So 220 is the figure to rely on, though README.md says that it happens "from then", at 450.
+- **An oldest peer that keeps dropping out stops all mending.** After `join a b c d; crash c`, repeat
+  `isolate a; wait 1; heal; wait 199`. It's away for 1 tick in 200, and yet a search
+  `from b within 20000` runs out with `[c, d)` unsearched.
+- **A search with `within` stays at an origin that's been cut off, even with no `from`.**
+  `join a b c; range * * within 5000 &; isolate a` takes all 5,000 ticks and finds only a. The same
+  search, begun 600 ticks later, finds b and c in 6.
+- **A "complete" `nearest` can give only a crashed peer, and not the live one.**
+  `join a b d; crash d; nearest c within 2000 &; wait 20; crash b` says `below b`, 480 ticks after
+  b's crash. The only peer left is a, which is the origin.
+- **Ticks from 1,000 up are printed in two ways, and README.md shows neither.**
+  `join a b c; loss 100; range * * within 1000; settle` prints `after 1,000 ticks` and then
+  `after 5000 ticks`. A program that reads the headings could take the first for 1.
+- **A long delay can use up memory.** `join a b c d e f g h; delay 1000000000; wait 10000000` took
+  2.3 GB in 6 s. That grows with the wait, whose limit is 100 times as long.
+
+### Tried, with no bug found
+- About 11,000 random scripts of faults, on up to 250 peers, that end at a `delay` of 1 to 40, some
+  with peers still cut off. Each settled, `show` matched a model built from the printed bits, 60
+  searches with `within` were exact, and the pointers were the same some 2,800 ticks later.
+- 40,000 scripts that cut a peer off for 100 to 400 ticks, among crashes and joins.
+- 20,000 scripts against a model of the entry, moves, "origin crashed" and the order of printing,
+  with many tied deadlines. A tenth were run twice, and printed the same.
+- README.md's figures for `within`, on 400 seeds. In half, the crashed tenth were the oldest peers.
+- 1,000 peers that join or run at delays of up to 3,000, or run at up to 90% loss: no flood of
+  messages, and all settled within 600 ticks of the fault's end. At a lasting 30% loss, one crash
+  took 20,000 ticks to mend, where NOTES.md says "over 5,000" for 150 peers.
+- 10,000 peers healed from seven interleaved islands, and from one island each. 100,000 searches at
+  once. A rolling restart of 200 peers. 100,000 peers, which took 140 s and 1.7 GB.
+- A script by way of a link or a pipe, two joined with their byte order marks, UTF-16, the program's
+  own output, closed input and output, invisible characters in names, and the extreme seeds.
