@@ -249,6 +249,35 @@ test "a mistake in the script exits with 1" with scenarios {
   })
 }
 
+test "a search that's under way is printed before a mistake is reported" with scenarios {
+  with_tool(() => {
+    (script, stdout, message) = each(
+      (
+        "join a b\nloss 100\nrange * * within 50 &\ncrash zz",
+        "range * * from a: incomplete after 50 ticks\n  match a\n  unsearched [b, *)\n",
+        "line 4: zz isn't running",
+      ),
+      (
+        "delay 1\njoin a b\nwait 400\nloss 100\nrange * * within 100 &\ncrash zz\nloss 0\nrange a a",
+        "range * * from a: incomplete after 100 ticks\n  match a\n  unsearched [b, *)\n",
+        "line 6: zz isn't running",
+      ),
+      (
+        "delay 1\njoin a b\nwait 400\nrange * * &\ncrash a zz",
+        "range * * from a: complete after 2 ticks\n  match a\n  match b\n",
+        "line 5: zz isn't running",
+      ),
+      (
+        "delay 1\njoin a c\nwait 400\nnearest b &\njoin b a",
+        "nearest b from a: complete after 2 ticks\n  below a\n  above c\n",
+        "line 5: a is already running",
+      ),
+    )
+
+    expect run_command("", input: script) == CommandResult { ..refusal(message), stdout }
+  })
+}
+
 test "the script comes from a file or from standard input" with scenarios {
   with_tool(() => {
     expect run_command("in").stdout == "range * * from a: complete after 0 ticks\n  match a\n"
