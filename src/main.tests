@@ -1,5 +1,6 @@
 // These tests run the real main on a simulated machine.
 import server/scenarios { CommandResult, run_command, start_command }
+import ./sketch { Sketch, Steps }
 
 fn with_tool(scene: fn()) {
   scenarios.run(main, autostart: false, files: [("in", "join a\nrange * *\n")], scene)
@@ -275,6 +276,29 @@ test "a search that's under way is printed before a mistake is reported" with sc
     )
 
     expect run_command("", input: script) == CommandResult { ..refusal(message), stdout }
+  })
+}
+
+test "a script that a mistake stops prints just what its earlier lines would alone" (steps: Steps)
+    with scenarios {
+  with_tool(() => {
+    var sketch = Sketch {}
+    for at, step in steps {
+      if not sketch.allows(step) {
+        // One more search makes sure that some are under way.
+        earlier = sketch.lines + if sketch.running.is_empty() { [] } else { ["range * * &"] }
+        alone = run_command("", input: earlier.join("\n"))
+        expect alone.exit_code == 0
+
+        whole = earlier + steps[at..].map(later => later.line())
+        stopped = run_command("", input: whole.join("\n"))
+        expect stopped.stdout == alone.stdout
+        expect stopped.exit_code == 1
+        expect stopped.stderr.starts_with("skipgraph: line {earlier.size + 1}: ")
+      }
+
+      sketch.add(step)
+    }
   })
 }
 

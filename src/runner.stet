@@ -31,6 +31,9 @@ pub fn Runner.new(seed: Int) -> Runner uses nothing { Runner { network: Network.
 pub fn Runner.take_output(edit self) -> Text { replace(edit @output, "") }
 
 pub fn Runner.run(edit self, line: Line) uses nothing {
+  // No part of a line with a mistake is carried out.
+  claim if fails { identical(self, old self) }
+
   match line.command {
     :join(names) => @join(names, line)
     :crash(names) => {
