@@ -27,6 +27,8 @@
    joined when it first began.
 10. A search with `first` never prints more than COUNT matches, and they're the lowest that it found.
     Once it has found COUNT, its range ends at the last of those, for rules 3, 4 and 8 too.
+11. A script that a mistake stops midway prints on standard output exactly what the lines before the
+    mistake would print alone.
 
 ## Other rules
 - A search starts at the entry, unless it says `from`, and ends on the tick that it's complete.
@@ -78,4 +80,6 @@
 - A name can't be `*` or `&`, begin with `#`, or have a control character.
 - A malformed line, or a range whose ends are reversed, stops the script before it starts. Naming a
   peer that isn't running, or joining one that is, stops it at that line.
+- If output is lost while the searches before a mistake are being printed, the exit code and any
+  message are those for lost output, and not for the mistake.
 - `wait`, `delay` and `within` take at most 1,000,000,000 ticks.

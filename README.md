@@ -79,6 +79,10 @@ between dan and `dan!`. You've reached the end when a complete page is short, or
 `tmp/main [SCRIPT] [--seed N]` reads a file or standard input. The same seed gives the same output.
 It exits with 1 for a mistake in the script, 2 for a bad option or file, and 3 if output was lost.
 
+A malformed line stops the script before it starts. Any other mistake, such as naming a peer that
+isn't running, stops it just before that line. The searches under way run on and are printed, as at
+the script's end, and then comes the message.
+
 | Command | What it does |
 |-|-|
 | `join NAME...` | Starts these peers together, and waits until they're in place. A crashed name may join again. |
@@ -153,8 +157,8 @@ These limits were measured with 200 and 1,000 peers, and no loss:
   there, and any ping for those names makes the bid start again (src/board.stet).
 
 ## What's proved, and what's tested
-The proofs hold whatever messages arrive and in whatever order. Apart from the one about loops, each
-is about one peer's step, and none covers the simulated network.
+The proofs hold whatever messages arrive and in whatever order. Apart from those about loops and
+mistakes, each is about one peer's step, and none covers the simulated network.
 
 A peer's *cell* is the names from its own up to its right neighbor's, and for the lowest peer, all
 those below it too. Its *territory* is the names that it holds a lease on, where it can vouch that
@@ -204,6 +208,8 @@ there's no other peer. Once the peers have settled, the two are the same.
   else's ping or bid for those names in the last 220. That the entry grants only the approved bids,
   and that a new entry starts a new board, are only tested.
 
+**Mistakes.** No part of a line with a mistake is carried out.
+
 The compiler also checks that a run uses no clock, system randomness or other input, so the script
 and the seed decide its output.
 
@@ -225,6 +231,7 @@ These are only tested:
 - **A search with `first` passes over no peer before its last match,** and prints no more than it
   should. Random scripts check that too, and test/first.sh pages through 1,000 peers.
 - **A partition stops just the messages that would cross it.**
+- **A script that a mistake stops midway prints just what its earlier lines would alone.**
 - **Reading the script, starting a search, handing each message to its rule, and printing.** The
   random scripts go in as text, and are judged by what's printed. test/run.sh tries 2,000 peers.
 

@@ -17,10 +17,18 @@ fn run(text: [u8], seed: Int) {
   lines = script.parse(text)
   var runner = Runner.new(seed)
   for line in lines {
-    runner.run(line)
+    runner.run(line) catch mistake {
+      finish(edit runner)
+      fail mistake
+    }
+
     print(runner.take_output())
   }
 
+  finish(edit runner)
+}
+
+fn finish(edit runner: Runner) {
   runner.finish()
   print(runner.take_output())
 }
