@@ -302,6 +302,20 @@ test "a script that a mistake stops prints just what its earlier lines would alo
   })
 }
 
+test "a carriage return ends a line, and counts once with a line feed after it" with scenarios {
+  with_tool(() => {
+    start = "range * * from a: complete after 2 ticks\n  match a\n"
+    expect run_command("", input: "# two peers\rdelay 1\rjoin a b\rwait 400\rrange * *\r")
+      == CommandResult { stdout: "{start}  match b\n" }
+    expect run_command("", input: "delay 1\r\njoin a\u{c}b# #c\rwait 400\nrange * *")
+      == CommandResult { stdout: "{start}  match b#\n" }
+    expect run_command("", input: "join a\r\n\rrange * *\ncrash zz\r") == CommandResult {
+      ..refusal("line 4: zz isn't running"),
+      stdout: "range * * from a: complete after 0 ticks\n  match a\n",
+    }
+  })
+}
+
 test "the script comes from a file or from standard input" with scenarios {
   with_tool(() => {
     expect run_command("in").stdout == "range * * from a: complete after 0 ticks\n  match a\n"
