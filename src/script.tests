@@ -115,6 +115,39 @@ test "comments, blank lines and Windows line endings are skipped" {
     == [Line { number: 3, command: :join(["c#"]), is_background: true }]
 }
 
+table LineEnd | text: Str {
+  lf          | "\n"
+  cr          | "\r"
+  cr_lf       | "\r\n"
+}
+
+table Sample | text: Str        | joins: Str {
+  empty      | ""               | ""
+  spaces     | " \t\u{c}"       | ""
+  comment    | "#\u{c}join a"   | ""
+  plain      | "join a"         | "a"
+  form_feed  | "join a\u{c}b"   | "a b"
+  commented  | "join a# b #c d" | "a# b"
+}
+
+test "a script has the same commands and line numbers, whichever way each line ends" (
+  lines: List<(Sample, LineEnd)>,
+) {
+  var script = "", expected = List<Line>(), number = 0
+  for (sample, end) in lines {
+    text = "{sample.text}{end.text}"
+    if not (script.ends_with("\r") and text == "\n") { number += 1 }
+    script.add(text)
+    if sample.joins.is_empty() { continue }
+    names = sample.joins.words().map(name => "{name}")
+    expected.push(Line { number, command: :join(names), is_background: false })
+  }
+
+  expect parse(script) == expected
+  expect parse(script.trim_end()) == expected
+  expect complaint(concat([script, [0xff]])) == "{number + 1}: the line isn't UTF-8"
+}
+
 test "a mistake is given with its line" {
   expect complaint("heal\n\nleave a") == "3: there's no command called leave"
   expect complaint("join &") == "1: expected join NAME... [&]"
