@@ -76,7 +76,7 @@
 - The network loses, delays and reorders messages, but doesn't duplicate or alter them.
 - A partition stops a message only if its two ends are apart when it's due, wherever they were when
   it was sent.
-- Only a line feed ends a line. A lone carriage return or a form feed counts as a space.
+- A tab or a form feed counts as a space.
 - A name can't be `*` or `&`, begin with `#`, or have a control character.
 - A malformed line, or a range whose ends are reversed, stops the script before it starts. Naming a
   peer that isn't running, or joining one that is, stops it at that line.

@@ -98,7 +98,11 @@ the script's end, and then comes the message.
 | `show [NAME...]` | Prints these peers' pointers at each level, or everyone's. |
 
 End a `join`, `range` or `nearest` with `&` to go on without waiting, so that later lines happen in
-the middle of it. A name is one word, and names are ordered by their bytes. `#` starts a comment.
+the middle of it. A name is one word, and names are ordered by their bytes.
+
+A line ends at a line feed, a carriage return, or a carriage return and then a line feed, and a
+script may mix them. `#` starts a comment only at the start of a word, so `b#` is a name. The comment
+runs to the end of its line.
 
 Every peer is simulated on every tick, so join a large group on one line. Joining 10,000 peers,
 crashing a tenth, mending and searching takes 10 to 15 seconds and 150 MB.

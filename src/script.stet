@@ -43,7 +43,7 @@ table Verb | usage: Str {
 
 pub fn parse(script: [u8]) -> List<Line> uses nothing {
   var lines = List<Line>(), number = 0
-  for bytes in (script.strip_prefix("\u{feff}") else script).split('\n') {
+  for bytes in with_line_feeds(script.strip_prefix("\u{feff}") else script).split('\n') {
     number += 1
     line = parse_line(bytes, number) catch e {
       fail Mistake { line_number: number, message: e.message }
@@ -54,6 +54,9 @@ pub fn parse(script: [u8]) -> List<Line> uses nothing {
 
   lines
 }
+
+// A line may also end in a carriage return, with or without a line feed after it.
+fn with_line_feeds(script: [u8]) -> List<u8> { script.replace("\r\n", "\n").replace("\r", "\n") }
 
 fn parse_line(bytes: [u8], number: Int) -> Line? {
   text = bytes.utf8() else fail BadLine { message: "the line isn't UTF-8" }
