@@ -67,6 +67,16 @@ test "a nearest search keeps a match that has crashed, until it finds a closer o
     """
 }
 
+test "a thousand ticks or more are printed in plain digits" {
+  script = [settled("a b"), "loss 100", "range c d within 12345 &", "range e f within 1000"]
+  expect output_of(script) == """
+    range e f from a: incomplete after 1000 ticks
+      unsearched [e, f]
+    range c d from a: incomplete after 12345 ticks
+      unsearched [c, d]
+    """
+}
+
 test "searches that run out on the same tick are printed in the order that they began" {
   script = [
     settled("a b"),
