@@ -243,6 +243,8 @@ test "a mistake in the script exits with 1" with scenarios {
     }
 
     expect run_command("", input: "join a\njoin b a") == refusal("line 2: a is already running")
+    expect run_command("", input: "\n".repeat(999) + "show a")
+      == refusal("line 1000: a isn't running")
     expect run_command("", input: "range a b") == refusal("line 1: no peer is running")
     for line in ["crash b", "isolate a b", "show b", "nearest a from b"] {
       expect run_command("", input: "join a\n{line}") == refusal("line 2: b isn't running")
@@ -312,6 +314,21 @@ test "a carriage return ends a line, and counts once with a line feed after it" 
     expect run_command("", input: "join a\r\n\rrange * *\ncrash zz\r") == CommandResult {
       ..refusal("line 4: zz isn't running"),
       stdout: "range * * from a: complete after 0 ticks\n  match a\n",
+    }
+  })
+}
+
+test "every number that's printed is in plain digits" (steps: Steps) with scenarios {
+  with_tool(() => {
+    var sketch = Sketch {}
+    sketch.add(:loss(100))  // Now whatever waits takes as long as it may.
+    for step in steps { sketch.add(step) }
+    result = run_command("", input: sketch.lines.join("\n"))
+    expect result.exit_code == 0
+
+    // No name in a sketch has a digit. A level's number has a colon after it.
+    for word in result.stdout.words().filter(word => word.bytes.any(byte => byte.is_digit())) {
+      expect word.trim_suffix(":").trim_chars(ascii_set("0123456789")) == ""
     }
   })
 }

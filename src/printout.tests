@@ -44,7 +44,7 @@ pub fn read_searches(output: Str) -> List<Printed> {
 fn read_heading(line: Str) -> Printed? {
   (title, some(rest)) = line.cut_last(':') else return none  // A name may have a colon too.
   (verdict, some(took)) = (try rest.strip_prefix(" ")).cut_text(" after ") else return none
-  Printed { title, verdict, took: try took.cut(' ').0.replace(",", "").to_int() }
+  Printed { title, verdict, took: try took.cut(' ').0.to_int() }
 }
 
 fn read_stretch(low: Str, high: Str) -> Stretch {

@@ -1,5 +1,6 @@
 // Short random scripts for tests of the whole command. Unlike churn.tests, they make mistakes too.
 import ./network { Percent }
+import ./page { Count }
 
 type Name = a | b | c
 type Names = List<Name> where 1 <= it.size <= 3
@@ -9,6 +10,7 @@ data Options { origin: Name?, within: Ticks?, is_waited_for: Bool }
 
 pub type Step =
   | range(Options)
+  | page(Count, Options)
   | nearest(Name, Options)
   | join(Names)
   | crash(Names)
@@ -32,6 +34,7 @@ fn listed(names: [Name]) -> Text { Set.of(names).keys().map(peer => peer.name).j
 pub fn Step.line(self) -> Text {
   match self {
     :range(options) => "range * *{options.words()}"
+    :page(count, options) => "range * * first {count}{options.words()}"
     :nearest(target, options) => "nearest {target.name}{options.words()}"
     :join(names) => "join {listed(names)}"
     :crash(names) => "crash {listed(names)}"
@@ -51,7 +54,7 @@ pub fn Sketch.allows(self, step: Step) -> Bool {
   match step {
     :join(names) => not names.any(name => @running.has(name))
     :crash(names) | :isolate(names) | :show(names) => names.all(name => @running.has(name))
-    :range(options) | :nearest(_, options) =>
+    :range(options) | :page(_, options) | :nearest(_, options) =>
       options.origin.map(name => @running.has(name)) else (not @running.is_empty())
     :heal | :loss(_) | :wait(_) | :settle => true
   }

@@ -23,7 +23,7 @@ search() {
   } | "$PROGRAM" --seed "$1" > out
   sed -n 's/^  match //p' out | diff sorted - >&2
   [ "$(grep -c ': complete' out)" -eq "$(wc -l < "$2")" ]
-  tr -d , < out | awk '$1 == "range" { ticks += $(NF - 1) } END { print ticks }'
+  awk '$1 == "range" { ticks += $(NF - 1) } END { print ticks }' out
 }
 
 for seed in 1 2 3; do
