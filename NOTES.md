@@ -29,6 +29,8 @@
     Once it has found COUNT, its range ends at the last of those, for rules 3, 4 and 8 too.
 11. A script that a mistake stops midway prints on standard output exactly what the lines before the
     mistake would print alone.
+12. A script's output is the same whichever of the three line ends it uses, and every count in it is
+    in plain digits.
 
 ## Other rules
 - A search starts at the entry, unless it says `from`, and ends on the tick that it's complete.

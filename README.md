@@ -31,6 +31,7 @@ Build it with `stet build`, which writes tmp/main. Then:
 
 Here the branch that went to cat was lost, and dan with it, so the search says that it knows nothing
 from cat up to eve. A square bracket includes its name, a round one doesn't, and `*` is no limit.
+Every count is in plain digits, as in `after 1 tick` and `after 1000 ticks`.
 
 To get the best answer by a deadline, add `within`. The search then keeps trying:
 
@@ -236,6 +237,7 @@ These are only tested:
   should. Random scripts check that too, and test/first.sh pages through 1,000 peers.
 - **A partition stops just the messages that would cross it.**
 - **A script that a mistake stops midway prints just what its earlier lines would alone.**
+- **The three line ends are read alike, and every count is in plain digits.**
 - **Reading the script, starting a search, handing each message to its rule, and printing.** The
   random scripts go in as text, and are judged by what's printed. test/run.sh tries 2,000 peers.
 

@@ -24,6 +24,11 @@ pub fn verdict(answer: Answer?) -> Str {
   }
 }
 
+// Programs read this, so it's in plain digits, where `with_noun` would put commas in.
+pub fn time_taken(ticks: Int) -> Text {
+  if ticks == 1 { "1 tick" } else { "{ticks} ticks" }
+}
+
 pub fn answer_lines(wanted: Wanted, answer: Answer) -> Text {
   var lines = ""
   for name in answer.matches { lines.add("  {label(wanted, name)} {name}\n") }

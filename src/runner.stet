@@ -174,7 +174,7 @@ fn Runner.print_outcome(edit self, outcome: Outcome) {
   verdict = report.verdict(outcome.answer)
   answer = outcome.answer
     else Answer { matches: [], unsearched: [question_for(asked.wanted).scope()] }
-  took = (@network.now - asked.started_at).with_noun("tick", "ticks")
+  took = report.time_taken(@network.now - asked.started_at)
   @output.add("{report.search_title(asked.wanted, asked.origin)}: {verdict} after {took}\n")
   @output.add(report.answer_lines(asked.wanted, answer))
 }
