@@ -36,8 +36,8 @@ pub fn wait_for_answer(edit network: Network, id: SearchId) -> Answer {
   }
 }
 
-pub fn output_of(lines: [Str]) -> Text {
-  var runner = Runner.new(1)
+pub fn output_of(lines: [Str], seed: Int = 1) -> Text {
+  var runner = Runner.new(seed)
   for line in script.parse(lines.join("\n")) { runner.run(line) }
   runner.finish()
   runner.take_output().trim_suffix("\n")

@@ -98,6 +98,11 @@ pub fn Peer.beat(edit self, now: Int, edit outbox: Outbox) {
     == if now - @leased_at >= 200 { Span.only(@me().name) } else { old @territory.span }
   claim only_advances(old @searches, @searches, old outbox, outbox)
 
+  // It pings at every beat once its lease is over 40 ticks old. The longest safe cut rests on this.
+  claim if now - @leased_at > 40 {
+    Outbox.send_to_entry(message: :ping(Lease { span: @territory.span, since: now })) called
+  }
+
   // It ends no search that has a deadline and is still incomplete.
   claim every id, search in old @searches { @searches.has(id) or search.is_over(now) }
 
