@@ -10,6 +10,9 @@
 - **May a lower name push a match off a full page?** Rule 8 said that a range search drops no match.
   Keeping it would print more than COUNT, or pass over the lower one, so here it gives way. The
   origin still forgets nothing, and a search is printed only once.
+- **Is a safe cut of 136 ticks long enough?** A peer can count as failed after 220 ticks, but those
+  are ticks of silence, and a cut of 137 can cause that. Making 200 or 220 safe would take other
+  timers, which would change what scripts print. So the timers stay, and README.md gives 136.
 
 ## Rules that must always hold
 1. Every left pointer leads to a smaller name, and every right pointer to a larger one.
@@ -31,6 +34,9 @@
     mistake would print alone.
 12. A script's output is the same whichever of the three line ends it uses, and every count in it is
     in plain digits.
+13. A peer that's cut off for no more than 136 ticks is never passed over in silence, even among
+    other crashes and joins. That takes no loss, a `delay` of 5 or less, and a peer that has been
+    joined and connected for the 25 ticks before.
 
 ## Other rules
 - A search starts at the entry, unless it says `from`, and ends on the tick that it's complete.
@@ -55,8 +61,11 @@
   longest, preferring those that aren't cut off. A peer is told when it starts to lead there.
 - A peer counts as failed once the neighbor that would take its place hasn't heard it for 160 ticks,
   and the entry hasn't had its ping for 220, whether the cause is a crash, a partition, heavy loss
-  or long delays. Once the gap is mended, some 450 ticks after it fell silent, no search finds it or
-  reports its name as unsearched, with or without `within`, until it has spliced itself back in.
+  or long delays. Its gap may be mended at once, though it usually takes some 450 ticks of silence.
+  Then no search finds it or reports its name as unsearched, with or without `within`, until it has
+  spliced itself back in.
+- Those 220 ticks run from its last ping, which may have been sent 64 ticks before a cut. The last
+  ping that's sure to be in time is sent 200 ticks after that one. That gives rule 13 its 136.
 - The peers' timers are fixed, and don't grow with `delay`.
 - A peer needs 12 seeks in a row to find it in place before it takes a gap over, however long loss
   makes that take. With 150 peers, it can be 1,000 to 2,000 ticks at 15% loss, and over 5,000 at

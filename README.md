@@ -134,11 +134,20 @@ Among 1,000 peers at 5% loss, a page of ten with `within` takes about 110 ticks 
 range of just those ten. Its first try still goes to every peer from LOW to HIGH.
 
 ## What counts as failed, and how slow the network may be
-**A peer that's cut off for long enough counts as failed,** since the others can't tell it from one
+**A cut of up to 136 ticks is safe,** counting from `isolate` to `heal`. Every search whose answer the
+peer belongs in has it as a match or inside an unsearched stretch, however the others crash and join.
+That takes no loss, a `delay` of 5 or less, and a peer that has been joined and connected for the
+25 ticks before. So cuts that are closer together count as one, from the first's start to the
+last's end.
+
+**A peer that's cut off for longer may count as failed,** since the others can't tell it from one
 that has crashed. That takes 220 ticks without word of it, whether from a partition, heavy loss or
-long delays. Its gap is mended some 450 ticks after it fell silent. From then until it has spliced
-itself back in, a search can be "complete" without it, even straight after a `heal`. That goes for a
-search with `within` too, even one that began before the peer was cut off.
+long delays. The silence can be over 80 ticks longer than the cut, because a peer pings only every
+60 ticks before it, and every 20 after. So at the worst time, a cut of 137 ticks is enough.
+
+From then until it has spliced itself back in, a search can be "complete" without it, even after a
+`heal`. That goes for a search with `within` too, even one that began before the peer was cut off.
+Mending a gap usually takes some 450 ticks, but don't rely on its taking that long.
 
 **The peers' timers are fixed,** and don't grow with `delay`. Nor do the 50 ticks between tries.
 These limits were measured with 200 and 1,000 peers, and no loss:
@@ -207,6 +216,7 @@ there's no other peer. Once the peers have settled, the two are the same.
 - The first peer starts with every name. After that, a territory gains a name only by a handover or
   a grant whose lease is still running. A peer keeps just its own name from its first heartbeat
   after the lease ends.
+- A peer pings the entry at every heartbeat once its lease is over 40 ticks old.
 - When a peer shares names out, each one is either kept or handed over once, on the same lease.
   Sending a handover again is only tested.
 - The entry's board approves a bid only if the board is at least 220 ticks old, and has had nobody
@@ -224,6 +234,8 @@ These are only tested:
   scripts try it at every tick, on up to 72 peers, with crashes, restarts, partitions, brief heals,
   any loss and delays of up to 3,000 ticks. They excuse a peer only if it has lost its territory
   after 160 ticks of being cut off, or of more than the usual delay or 15% loss.
+- **A cut of 136 ticks hides no peer.** src/cuts.tests tries it among random crashes, joins and
+  partitions of 8 peers, and at the worst time, where 137 does hide one.
 - **Once the faults stop, the peers mend every level,** and searches are complete again. The same
   scripts end by comparing the pointers with a plain model of a skip graph. Another test
   checks that nothing changes once they count as settled.

@@ -82,7 +82,8 @@ fn Watched.page_end(self, matches: [Text]) -> Text? {
 }
 
 // Whether a search has to account for a running peer, as rule 4 says. It's excused only if it has
-// lost its territory after 160 ticks of faults that could have kept it from being heard.
+// lost its territory after 160 ticks of faults that could have kept it from being heard. At the
+// worst time 137 are enough, which chance seldom finds, and cuts.tests sets up by hand.
 data Standing { is_owed: Bool = false, troubled_for: Int = 0, calm_for: Int = 0 }
 
 fn Standing.tick(edit self, has_territory: Bool, is_troubled: Bool) {

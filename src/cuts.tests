@@ -4,8 +4,12 @@ import ./network { Network, usual_max_delay }
 import ./printout { read_searches }
 
 // The longest cut that README.md calls safe, and how long a peer has to be connected before one.
-const safe_cut = 449
+const safe_cut = 136
 const ticks_between_cuts = 25
+
+const readme: [u8] = embed "../README.md"
+
+expect readme.contains("A cut of up to {safe_cut} ticks is safe")
 
 fn passes_over(output: Str, name: Str) -> Bool {
   searches = read_searches(output)
