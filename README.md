@@ -150,12 +150,31 @@ From then until it has spliced itself back in, a search can be "complete" withou
 Mending a gap usually takes some 450 ticks, but don't rely on its taking that long.
 
 **The peers' timers are fixed,** and don't grow with `delay`. Nor do the 50 ticks between tries.
-These limits were measured with 200 and 1,000 peers, and no loss:
+Among up to 1,000 settled peers, with no loss, **expect complete searches up to `delay 15`, or with
+`within 1000`, up to `delay 60`.** Those limits are measured, and not guaranteed. A far search takes
+many hops, so more peers or a shorter deadline may need a shorter delay.
+Here is how many searches were incomplete, with a blank where that wasn't measured:
+
+| `delay` | `within` | 200 peers, of 100,000 | 1,000 peers, of 500,000 | 10,000 peers, of 100,000 |
+|-:|-|-:|-:|-:|
+| 15 | none | 0 | 0 | 0 |
+| 20 | none | 0 | 7 | 19 |
+| 25 | none | 0 | 119 | |
+| 40 | none | 697 | 18,872 | |
+| 40 | 1000 | 0 | 0 | 0 |
+| 60 | 1000 | 0 | 0 | 0 |
+| 80 | 1000 | 0 | 11 | |
+| 100 | 1000 | 0 | 617 | |
+
+Those were nearest searches and ranges of ten names, from the entry and from random peers, with the
+peers joined in ascending, descending and random order, on seeds 1 to 100. The 10,000 peers had only
+nearest searches, on seeds 1 to 10.
+
+Settling and mending can take a slower network. This was measured with 200 and 1,000 peers:
 
 | `delay` | What to expect |
 |-|-|
-| Up to 40 | Searches are complete, and the peers settle and mend. |
-| 60 to 100 | The peers still settle and mend, but a far search may give up unless it has `within`. |
+| Up to 100 | The peers settle and mend. |
 | 120 | 200 peers settle, but 1,000 seldom do. |
 | 150 | Nothing settles, and even a search with `within` may be incomplete. |
 
@@ -247,6 +266,7 @@ These are only tested:
   that such a search passes over no peer. test/within.sh checks the figures for 1,000 peers.
 - **A search with `first` passes over no peer before its last match,** and prints no more than it
   should. Random scripts check that too, and test/first.sh pages through 1,000 peers.
+- **Searches are complete at the two delays given above.** test/delay.sh tries 200 and 1,000 peers.
 - **A partition stops just the messages that would cross it.**
 - **A script that a mistake stops midway prints just what its earlier lines would alone.**
 - **The three line ends are read alike, and every count is in plain digits.**

@@ -3,8 +3,8 @@
 set -eu
 export LC_ALL=C
 
-safe_delay=40
-safe_delay_within_1000=100
+safe_delay=15
+safe_delay_within_1000=60
 
 # Takes a seed, a delay, a file of names in the order that they join, and a file of searches.
 expect_complete() {
