@@ -1,15 +1,6 @@
 # Notes
 
 ## Open questions about the spec
-- **Does `first COUNT` end on any COUNT matches?** Reports come in any order, so the earliest to
-  arrive needn't be the first by name, and calling them complete would break rule 4. So the search
-  "has its COUNT matches" only once nothing before the last of them is unsearched.
-- **What if it has found COUNT, but a stretch before the last is never covered?** It gives up or
-  runs out like any search, as incomplete. It lists the lowest COUNT and the unsearched stretches
-  before the last of them, but none after it, since no peer there could be among the first COUNT.
-- **May a lower name push a match off a full page?** Rule 8 said that a range search drops no match.
-  Keeping it would print more than COUNT, or pass over the lower one, so here it gives way. The
-  origin still forgets nothing, and a search is printed only once.
 - **Is a safe cut of 136 ticks long enough?** A peer can count as failed after 220 ticks, but those
   are ticks of silence, and a cut of 137 can cause that. Making 200 or 220 safe would take other
   timers, which would change what scripts print. So the timers stay, and README.md gives 136.
@@ -47,6 +38,9 @@
   unless a nearest search finds a closer one.
 - A search with `first` is sent to its whole range, and any report puts off giving up. Once it has
   found COUNT, it asks again only about the stretches before the last of them.
+- A full page is complete only once nothing before its last match is unsearched. Until then, a
+  lower name pushes that match off it. If it gives up or runs out, it lists the lowest
+  COUNT and the unsearched stretches before the last of them, but none after it.
 - A search runs out exactly `within` ticks after it began. That tick's reports count, and so does
   what the origin itself can vouch for, if a try is due then.
 - If a search's origin crashes, its whole range is printed as unsearched. But one with `within` and
