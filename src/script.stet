@@ -43,20 +43,20 @@ table Verb | usage: Str {
 
 pub fn parse(script: [u8]) -> List<Line> uses nothing {
   var lines = List<Line>(), number = 0
-  for bytes in with_line_feeds(script.strip_prefix("\u{feff}") else script).split('\n') {
-    number += 1
-    line = parse_line(bytes, number) catch e {
-      fail Mistake { line_number: number, message: e.message }
-    }
+  for piece in (script.strip_prefix("\u{feff}") else script).split('\n') {
+    // A carriage return ends a line too, unless a line feed is about to.
+    for bytes in (piece.strip_suffix("\r") else piece).split('\r') {
+      number += 1
+      line = parse_line(bytes, number) catch e {
+        fail Mistake { line_number: number, message: e.message }
+      }
 
-    if line is some(parsed) { lines.push(parsed) }
+      if line is some(parsed) { lines.push(parsed) }
+    }
   }
 
   lines
 }
-
-// A line may also end in a carriage return, with or without a line feed after it.
-fn with_line_feeds(script: [u8]) -> List<u8> { script.replace("\r\n", "\n").replace("\r", "\n") }
 
 fn parse_line(bytes: [u8], number: Int) -> Line? {
   text = bytes.utf8() else fail BadLine { message: "the line isn't UTF-8" }
