@@ -39,8 +39,8 @@
 - A search with `first` is sent to its whole range, and any report puts off giving up. Once it has
   found COUNT, it asks again only about the stretches before the last of them.
 - A full page is complete only once nothing before its last match is unsearched. Until then, a
-  lower name pushes that match off it. If it gives up or runs out, it lists the lowest
-  COUNT and the unsearched stretches before the last of them, but none after it.
+  lower name pushes that match off it. If the search gives up or runs out, it lists the lowest COUNT
+  and the unsearched stretches before the last of them, but none after it.
 - A search runs out exactly `within` ticks after it began. That tick's reports count, and so does
   what the origin itself can vouch for, if a try is due then.
 - If a search's origin crashes, its whole range is printed as unsearched. But one with `within` and

@@ -102,8 +102,8 @@ End a `join`, `range` or `nearest` with `&` to go on without waiting, so that la
 the middle of it. A name is one word, and names are ordered by their bytes.
 
 A line ends at a line feed, a carriage return, or a carriage return and then a line feed, and a
-script may mix them. `#` starts a comment only at the start of a word, so `b#` is a name. The comment
-runs to the end of its line.
+script may mix them. `#` starts a comment only at the start of a word, so `b#` is a name. The
+comment runs to the end of its line.
 
 Every peer is simulated on every tick, so join a large group on one line. Joining 10,000 peers,
 crashing a tenth, mending and searching takes 10 to 15 seconds and 150 MB.
@@ -134,26 +134,27 @@ Among 1,000 peers at 5% loss, a page of ten with `within` takes about 110 ticks 
 range of just those ten. Its first try still goes to every peer from LOW to HIGH.
 
 ## What counts as failed, and how slow the network may be
-**A cut of up to 136 ticks is safe,** counting from `isolate` to `heal`. Every search whose answer the
-peer belongs in has it as a match or inside an unsearched stretch, however the others crash and join.
-That takes no loss, a `delay` of 5 or less, and a peer that has been joined and connected for the
-25 ticks before. So cuts that are closer together count as one, from the first's start to the
-last's end.
+**A cut of up to 136 ticks is safe,** counting from `isolate` to `heal`. A search that should find
+the peer has it as a match or inside an unsearched stretch, however the others crash and join. That
+takes no loss, a `delay` of 5 or less, and a peer that has been joined and connected for the 25
+ticks before. So cuts that are closer together count as one, from the first's start to the last's
+end.
 
 **A peer that's cut off for longer may count as failed,** since the others can't tell it from one
 that has crashed. That takes 220 ticks without word of it, whether from a partition, heavy loss or
 long delays. The silence can be over 80 ticks longer than the cut, because a peer pings only every
 60 ticks before it, and every 20 after. So at the worst time, a cut of 137 ticks is enough.
 
-From then until it has spliced itself back in, a search can be "complete" without it, even after a
-`heal`. That goes for a search with `within` too, even one that began before the peer was cut off.
-Mending a gap usually takes some 450 ticks, but don't rely on its taking that long.
+Once its gap is mended, and until it has spliced itself back in, a search can be "complete" without
+it, even after a `heal`. That goes for a search with `within` too, even one that began before the
+peer was cut off. Mending a gap usually takes some 450 ticks, but don't rely on its taking that
+long.
 
 **The peers' timers are fixed,** and don't grow with `delay`. Nor do the 50 ticks between tries.
 Among up to 1,000 settled peers, with no loss, **expect complete searches up to `delay 15`, or with
 `within 1000`, up to `delay 60`.** Those limits are measured, and not guaranteed. A far search takes
-many hops, so more peers or a shorter deadline may need a shorter delay.
-Here is how many searches were incomplete, with a blank where that wasn't measured:
+many hops, so more peers or a shorter deadline may need a shorter delay. Here is how many searches
+were incomplete, with a blank where that wasn't measured:
 
 | `delay` | `within` | 200 peers, of 100,000 | 1,000 peers, of 500,000 | 10,000 peers, of 100,000 |
 |-:|-|-:|-:|-:|
@@ -168,7 +169,7 @@ Here is how many searches were incomplete, with a blank where that wasn't measur
 
 Those were nearest searches and ranges of ten names, from the entry and from random peers, with the
 peers joined in ascending, descending and random order, on seeds 1 to 100. The 10,000 peers had only
-nearest searches, on seeds 1 to 10.
+nearest searches, on seeds 1 to 10. On other seeds, even 200 peers have had a search give up at 25.
 
 Settling and mending can take a slower network. This was measured with 200 and 1,000 peers:
 
@@ -242,7 +243,7 @@ there's no other peer. Once the peers have settled, the two are the same.
   else's ping or bid for those names in the last 220. That the entry grants only the approved bids,
   and that a new entry starts a new board, are only tested.
 
-**Mistakes.** No part of a line with a mistake is carried out.
+**Mistakes.** A line that's refused as a mistake changes nothing. Spotting one is only tested.
 
 The compiler also checks that a run uses no clock, system randomness or other input, so the script
 and the seed decide its output.
