@@ -120,6 +120,18 @@ test "a peer that's cut off for long enough counts as failed, even in the middle
     == ["range * * from a: complete", "  match a", "  match c"]
 }
 
+test "after a long cut, the entry's side is complete, and the other vouches only for itself" {
+  script = [settled("a b"), "isolate b", "wait 1000", "range * *", "range * * from b within 10"]
+  expect output_of(script) == """
+    range * * from a: complete after 0 ticks
+      match a
+    range * * from b: incomplete after 10 ticks
+      match b
+      unsearched (*, b)
+      unsearched (b, *)
+    """
+}
+
 test "a crash moves a search with no from to the entry, and ends one that has it" {
   script = [
     settled("a b c d"),

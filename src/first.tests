@@ -101,3 +101,11 @@ test "a full page with a gap is incomplete until that's mended, and lists no lat
     "  match b",
   ]
 }
+
+test "a page that runs out lists no match beyond its count" {
+  expect output_of([settled("a b c d"), "crash a d", "range * * first 1 within 60"]) == """
+    range * * first 1 from b: incomplete after 60 ticks
+      match b
+      unsearched (*, b)
+    """
+}

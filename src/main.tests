@@ -1,5 +1,6 @@
 // These tests run the real main on a simulated machine.
-import server/scenarios { CommandResult, run_command, start_command }
+import server/scenarios { CommandResult, run_command, start_command, write_file }
+import ./helpers { settled }
 import ./sketch { Sketch, Steps }
 
 fn with_tool(scene: fn()) {
@@ -11,6 +12,12 @@ fn expect_output(lines: [Str], expected: [Str]) {
   result = run_command("", input: lines.join("\n"))
   expect result.exit_code == 0 and result.stderr == ""
   expect result.stdout.lines().map(line => line.cut_text(" after ").0) == expected
+}
+
+fn success(output: Str) -> CommandResult { CommandResult { stdout: "{output}\n" } }
+
+fn refusal(message: Str) -> CommandResult {
+  CommandResult { exit_code: 1, stderr: "skipgraph: {message}\n" }
 }
 
 const eight = "join ann bob cat dan eve fay gus hal"
@@ -114,6 +121,51 @@ test "a nearest search says which side each name is on" with scenarios {
   )
 }
 
+test "a nearest search takes no time if its origin can answer it alone" with scenarios {
+  with_tool(() => {
+    searches = "nearest b\nnearest a\nnearest z\nnearest b from d\n"
+    write_file("peers.txt", "{settled("b d")}\n{searches}")
+    expect run_command("peers.txt --seed 7") == success("""
+      nearest b from b: complete after 0 ticks
+        match b
+      nearest a from b: complete after 0 ticks
+        above b
+      nearest z from b: complete after 2 ticks
+        below d
+      nearest b from d: complete after 2 ticks
+        match b
+      """)
+  })
+}
+
+test "capitals come before small letters, and a search ends with the last peer" with scenarios {
+  with_tool(() => {
+    script = [settled("a B"), "range * *", "range A Z", "nearest B within 100 &", "crash a B"]
+    expect run_command("", input: script.join("\n")) == success("""
+      range * * from a: complete after 2 ticks
+        match B
+        match a
+      range A Z from a: complete after 2 ticks
+        match B
+      nearest B from a: origin crashed after 0 ticks
+        unsearched (*, *)
+      """)
+  })
+}
+
+test "searches start at the next oldest peer only while the oldest is cut off" with scenarios {
+  with_tool(() => {
+    script = [settled("a b"), "settle", "isolate a", "range b b", "heal", "range b b"]
+    expect run_command("", input: script.join("\n")) == success("""
+      settled after 0 ticks
+      range b b from b: complete after 0 ticks
+        match b
+      range b b from a: complete after 2 ticks
+        match b
+      """)
+  })
+}
+
 test "a search in the background is printed when it ends, even after the script" with scenarios {
   with_tool(
     () => expect_output(
@@ -210,6 +262,15 @@ test "a fault that never ends doesn't hold the script up" with scenarios {
   )
 }
 
+test "join and settle give up after 5000 ticks, and join lists who's left" with scenarios {
+  with_tool(() => {
+    expect run_command("", input: "join a\nloss 100\njoin c b\nsettle\n") == success("""
+      still joining after 5000 ticks: c b
+      not settled after 5000 ticks
+      """)
+  })
+}
+
 test "show lists each peer's pointers by level" with scenarios {
   with_tool(() => {
     lines = run_command("", input: "join b a c\nshow").stdout.lines().map(line => "{line}")
@@ -228,10 +289,6 @@ test "the seed decides the whole run" with scenarios {
   })
 }
 
-fn refusal(message: Str) -> CommandResult {
-  CommandResult { exit_code: 1, stderr: "skipgraph: {message}\n" }
-}
-
 test "a mistake in the script exits with 1" with scenarios {
   with_tool(() => {
     expect run_command("", input: "join a\nshow\nloss")
@@ -242,6 +299,8 @@ test "a mistake in the script exits with 1" with scenarios {
       )
     }
 
+    expect run_command("", input: "join a\nrange * *\nrange b a\n")
+      == refusal("line 3: b comes after a")
     expect run_command("", input: "join a\njoin b a") == refusal("line 2: a is already running")
     expect run_command("", input: "\n".repeat(999) + "show a")
       == refusal("line 1000: a isn't running")
@@ -340,6 +399,14 @@ test "the script comes from a file or from standard input" with scenarios {
     expect run_command("x")
       == CommandResult { exit_code: 2, stderr: "skipgraph: \"x\": no such file or folder\n" }
     expect run_command("in --seed x").exit_code == 2
+  })
+}
+
+test "standard input doesn't stand in for a missing file" with scenarios {
+  with_tool(() => {
+    stderr = "skipgraph: \"missing.txt\": no such file or folder\n"
+    expect run_command("missing.txt", input: "join a\nrange * *\n")
+      == CommandResult { exit_code: 2, stderr }
   })
 }
 
