@@ -1,6 +1,5 @@
+import ./helpers { from_up_to }
 import ./links { contact }
-
-fn from_up_to(low: Str, high: Str) -> Span { Span { from: :before(low), to: :before(high) } }
 
 test "a bid is granted once it has stood for the notice period" {
   var board = Board.new(0)

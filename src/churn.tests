@@ -160,7 +160,7 @@ fn World.seek(edit self, sought: Sought, options: Options) {
       @range(options, low.map(at => @name(at)) else "*", high.map(at => @name(at)) else "*")
     }
     :nearest(target) =>
-      @search(options, "nearest {@name(target)}", between(none, none), @name(target))
+      @search(options, "nearest {@name(target)}", Stretch.inclusive(none, none), @name(target))
   }
 }
 
@@ -189,13 +189,9 @@ fn World.isolate(edit self, group: Group) {
   if not names.is_empty() { @run("isolate {names.join(" ")}") }
 }
 
-fn between(low: Text?, high: Text?) -> Stretch {
-  Stretch { low, has_low: low is not none, high, has_high: high is not none }
-}
-
 fn World.range(edit self, options: Options, low: Str, high: Str) {
   first = options.first.map(count => " first {count}") else ""
-  @search(options, "range {low} {high}{first}", between(limit(low), limit(high)), none)
+  @search(options, "range {low} {high}{first}", Stretch.inclusive(limit(low), limit(high)), none)
 }
 
 fn World.search(edit self, options: Options, command: Str, range: Stretch, target: Text?) {
@@ -230,7 +226,7 @@ fn World.expect_progress(edit self) {
     within = search.options.within else continue
     expect @runner.network.now < search.started_at + within
 
-    running = @runner.network.peer(search.origin).searches.get(search.id)
+    running = @runner.network.peer(search.origin).searches.running.get(search.id)
     answer = running?.answer() else panic("the search is at its origin")
     expect not answer.unsearched.is_empty()
     if search.progress is some(earlier) and earlier != answer {
@@ -304,7 +300,7 @@ fn World.check(edit self, printed: Printed) {
   // For a nearest search, this is where a closer name would be.
   var range = copy search.range
   if search.target is some(target) {
-    range = between(
+    range = Stretch.inclusive(
       matches.first_where(name => name <= target),
       matches.last_where(name => name >= target),
     )
@@ -314,7 +310,7 @@ fn World.check(edit self, printed: Printed) {
 
   if search.page_end(matches) is some(last) {
     expect range.has(last)
-    range = between(range.low, last)
+    range = Stretch.inclusive(range.low, last)
   }
 
   for name in @cast {

@@ -1,5 +1,5 @@
 // Runs scripts whose searches have `within`, and expects exactly what they print.
-import ./helpers { output_of, settled }
+import ./helpers { join_eight, output_of, settled, without_ticks }
 
 test "a range search that's lost is complete on its second try" {
   expect output_of([settled("a b"), "loss 100", "range * * within 500 &", "wait 10", "loss 0"])
@@ -32,8 +32,7 @@ test "a report that arrives on the deadline's tick counts" {
 }
 
 test "asking again finds the peers that were behind a crashed one" {
-  eight = "join ann bob cat dan eve fay gus hal"
-  expect output_of([eight, "wait 400", "crash cat", "range b f within 300"]) == """
+  expect output_of([join_eight, "wait 400", "crash cat", "range b f within 300"]) == """
     range b f from ann: incomplete after 300 ticks
       match bob
       match dan
@@ -116,8 +115,7 @@ test "that order holds across origins, even if the later search's alarm was set 
 
 test "a peer that's cut off for long enough counts as failed, even in the middle of a search" {
   output = output_of([settled("a b c"), "isolate b", "range * * within 1000"])
-  expect output.lines().map(line => line.cut_text(" after ").0)
-    == ["range * * from a: complete", "  match a", "  match c"]
+  expect without_ticks(output) == ["range * * from a: complete", "  match a", "  match c"]
 }
 
 test "after a long cut, the entry's side is complete, and the other vouches only for itself" {

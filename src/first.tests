@@ -1,5 +1,5 @@
 // Runs scripts whose searches have `first`, and expects exactly what they print.
-import ./helpers { output_of, settled }
+import ./helpers { output_of, settled, without_ticks }
 
 test "a page that the origin can fill by itself is complete at once" {
   expect output_of([settled("a b c"), "range * * first 1", "range b * first 1 from b"]) == """
@@ -93,7 +93,7 @@ test "a full page with a gap is incomplete until that's mended, and lists no lat
     """
 
   output = output_of([start, "range * * first 1 &", "range * * first 1 within 1000"])
-  expect output.lines().map(line => line.cut_text(" after ").0) == [
+  expect without_ticks(output) == [
     "range * * first 1 from b: incomplete",
     "  match b",
     "  unsearched (*, b)",

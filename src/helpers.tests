@@ -1,12 +1,16 @@
-// A plain model of a skip graph, and other helpers for the tests of whole networks.
+// A plain model of a skip graph, and the helpers that several test files share.
 import ./deadline { Deadline }
 import ./messages { SearchId }
 import ./network { Network }
 import ./runner { Runner }
 import ./script
 import ./search { Question }
-import ./spans { Cut }
+import ./spans { Cut, Span }
 import ./tally { Answer }
+
+pub fn from_up_to(low: Str, high: Str) -> Span { Span { from: :before(low), to: :before(high) } }
+
+pub fn gaps(answer: Answer) -> List<Text> { answer.unsearched.map(span => span.notation()) }
 
 pub fn numbered(count: Int) -> List<Text> { List.filled_by(count, i => "p{i.zero_pad(3)}") }
 
@@ -42,6 +46,13 @@ pub fn output_of(lines: [Str], seed: Int = 1) -> Text {
   runner.finish()
   runner.take_output().trim_suffix("\n")
 }
+
+// Returns the lines of some output, apart from how long things took.
+pub fn without_ticks(output: Str) -> List<Str> {
+  output.lines().map(line => line.cut_text(" after ").0)
+}
+
+pub const join_eight = "join ann bob cat dan eve fay gus hal"
 
 // Each message takes one tick, so the counts don't depend on the seed.
 pub fn settled(names: Str) -> Text { "delay 1\njoin {names}\nwait 400" }

@@ -1,6 +1,6 @@
 // These tests run the real main on a simulated machine.
 import server/scenarios { CommandResult, run_command, start_command, write_file }
-import ./helpers { settled }
+import ./helpers { join_eight, settled, without_ticks }
 import ./sketch { Sketch, Steps }
 
 fn with_tool(scene: fn()) {
@@ -11,7 +11,7 @@ fn with_tool(scene: fn()) {
 fn expect_output(lines: [Str], expected: [Str]) {
   result = run_command("", input: lines.join("\n"))
   expect result.exit_code == 0 and result.stderr == ""
-  expect result.stdout.lines().map(line => line.cut_text(" after ").0) == expected
+  expect without_ticks(result.stdout) == expected
 }
 
 fn success(output: Str) -> CommandResult { CommandResult { stdout: "{output}\n" } }
@@ -20,12 +20,10 @@ fn refusal(message: Str) -> CommandResult {
   CommandResult { exit_code: 1, stderr: "skipgraph: {message}\n" }
 }
 
-const eight = "join ann bob cat dan eve fay gus hal"
-
 test "a crash leaves a stretch unsearched until the peers have mended it" with scenarios {
   with_tool(
     () => expect_output(
-      [eight, "settle", "range b f", "crash cat", "range b f", "settle", "range b f"],
+      [join_eight, "settle", "range b f", "crash cat", "range b f", "settle", "range b f"],
       [
         "settled",
         "range b f from ann: complete",
@@ -50,7 +48,7 @@ test "a crash leaves a stretch unsearched until the peers have mended it" with s
 // The ticks change with almost any change to the protocol. When they do, update README.md too.
 test "the README's example prints just what it shows" with scenarios {
   with_tool(() => {
-    script = [eight, "settle", "nearest dave", "crash cat", "range b f", "settle", "range b f"]
+    script = [join_eight, "settle", "nearest dave", "crash cat", "range b f", "settle", "range b f"]
     expect run_command("", input: script.join("\n")).stdout.lines().join("\n") == """
       settled after 20 ticks
       nearest dave from ann: complete after 12 ticks
@@ -71,7 +69,7 @@ test "the README's example prints just what it shows" with scenarios {
 
 test "the README's example of within prints just what it shows" with scenarios {
   with_tool(() => {
-    script = [eight, "settle", "crash cat", "range b f within 300 &", "range b f within 1000"]
+    script = [join_eight, "settle", "crash cat", "range b f within 300 &", "range b f within 1000"]
     expect run_command("", input: script.join("\n")).stdout.lines().join("\n") == """
       settled after 20 ticks
       range b f from ann: incomplete after 300 ticks
@@ -89,7 +87,7 @@ test "the README's example of within prints just what it shows" with scenarios {
 
 test "the README's example of first prints just what it shows" with scenarios {
   with_tool(() => {
-    script = [eight, "settle", "range b * first 3", "range dan! * first 3"]
+    script = [join_eight, "settle", "range b * first 3", "range dan! * first 3"]
     expect run_command("", input: script.join("\n")).stdout.lines().join("\n") == """
       settled after 20 ticks
       range b * first 3 from ann: complete after 9 ticks
@@ -107,7 +105,7 @@ test "the README's example of first prints just what it shows" with scenarios {
 test "a nearest search says which side each name is on" with scenarios {
   with_tool(
     () => expect_output(
-      [eight, "nearest dave from hal", "nearest eve", "nearest Al"],
+      [join_eight, "nearest dave from hal", "nearest eve", "nearest Al"],
       [
         "nearest dave from hal: complete",
         "  below dan",
@@ -169,7 +167,7 @@ test "searches start at the next oldest peer only while the oldest is cut off" w
 test "a search in the background is printed when it ends, even after the script" with scenarios {
   with_tool(
     () => expect_output(
-      [eight, "range cat * &", "crash ann", "nearest zed &", "range bob bob"],
+      [join_eight, "range cat * &", "crash ann", "nearest zed &", "range bob bob"],
       [
         "range cat * from ann: origin crashed",
         "  unsearched [cat, *)",
@@ -217,7 +215,8 @@ test "a search among peers that stay together outlasts an isolate or a heal" wit
   })
 }
 
-// Both searches used to be complete, each with one match. Now a doesn't join until c's lease ends.
+// A newcomer can't take over names while another peer may hold a lease on them. Here c renews its
+// lease during the brief heal, so a still has no territory when the two searches begin.
 test "two sides of a partition never both vouch for everything" with scenarios {
   with_tool(() => {
     script = [
@@ -282,7 +281,7 @@ test "show lists each peer's pointers by level" with scenarios {
 
 test "the seed decides the whole run" with scenarios {
   with_tool(() => {
-    input = "loss 20\n{eight}\ncrash dan\nrange * *\nshow"
+    input = "loss 20\n{join_eight}\ncrash dan\nrange * *\nshow"
     first = run_command("--seed 7", input: input)
     expect run_command("--seed 7", input: input) == first
     expect run_command("--seed 8", input: input) != first

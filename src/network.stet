@@ -88,7 +88,7 @@ pub fn Network.join_with_bits(edit self, name: Str, bits: u64) {
 pub fn Network.crash(edit self, name: Str) {
   require @is_running(name)
 
-  ids = @peer(name).searches.keys()
+  ids = @peer(name).searches.running.keys()
   for id in ids { @outcomes.push(Outcome { id, answer: none }) }
   _ = @hosts.swap_remove(name)
   if @entry?.name == name { @choose_entry() }
@@ -153,7 +153,7 @@ pub fn Network.start_search_as(
 
 // Only a search that has a deadline, and is still running, needs one.
 fn Network.set_alarm(edit self, alarm: Alarm) {
-  deadline = @peer(alarm.origin.name).searches.get(alarm.id)?.deadline else return
+  deadline = @peer(alarm.origin.name).searches.running.get(alarm.id)?.deadline else return
   @schedule(deadline.next_alarm(@now) - @now, :alarm(alarm))
 }
 

@@ -20,9 +20,9 @@ test "peers that all join at once form a skip graph" {
 
 test "unlucky bits still give a skip graph" {
   var network = Network.new(1)
-  (at_the_ends, between) = each((u64(0), u64(0)), (u64(0), u64.max_value()))
+  (at_the_ends, in_the_middle) = each((u64(0), u64(0)), (u64(0), u64.max_value()))
   for at, name in numbered(20) {
-    network.join_with_bits(name, if at == 0 or at == 19 { at_the_ends } else { between })
+    network.join_with_bits(name, if at == 0 or at == 19 { at_the_ends } else { in_the_middle })
   }
 
   network.wait(500)

@@ -3,8 +3,9 @@ import ./board { Board, Word, notice_period }
 import ./deadline { Deadline }
 import ./links { Contact, Links, Side, shared_level }
 import ./messages { Lease, Message, Neighbors, Outbox, Outgoing, Query, SearchId }
+import ./origin { Searches, only_advances, takes_report }
 import ./routes { is_onward, is_toward }
-import ./search { Question, Search, has_kept_ground, is_answer, is_recorded }
+import ./search { Question }
 import ./spans { Span }
 import ./tally { any_has }
 import ./territory { Territory }
@@ -41,7 +42,7 @@ claim lease_ticks + ticks_per_beat <= notice_period
 pub type Peer {
   pub readonly links: Links,
   pub readonly territory: Territory,
-  pub readonly searches: Map<SearchId, Search> = Map(),
+  pub readonly searches: Searches = Searches.new(),
   board: Board,  // It's only used while this peer is the entry.
   pub readonly leased_at: Int,
   doubted_at: Int,
@@ -104,17 +105,14 @@ pub fn Peer.beat(edit self, now: Int, edit outbox: Outbox) {
   }
 
   // It ends no search that has a deadline and is still incomplete.
-  claim every id, search in old @searches { @searches.has(id) or search.is_over(now) }
+  claim every id, search in old @searches.running {
+    @searches.running.has(id) or search.is_over(now)
+  }
 
   @beats += 1
   @greeted.clear()
   @board.tidy(now)
-  for id in @searches.keys() {
-    invariant only_advances(old @searches, @searches, old outbox, outbox)
-
-    @finish_if_over(id, now, edit outbox)
-  }
-
+  @searches.give_up_on_silent(now, edit outbox)
   @drop_silent_neighbors(now)
   @keep_lease(now, edit outbox)
   @territory.resend_handovers(edit outbox)
@@ -229,7 +227,7 @@ pub fn Peer.receive(edit self, from: Contact, message: Message, now: Int, edit o
     :grant(lease) => @on_grant(lease, now, edit outbox)
     :range(query, span) => @fan_out(query, span, now, edit outbox)
     :nearest(query, target) => @close_in(query, target, now, edit outbox)
-    :report(id, covered) => @on_report(id, from, covered, now, edit outbox)
+    :report(id, covered) => @searches.record(id, from.name, covered, now, edit outbox)
   }
 }
 
@@ -336,7 +334,7 @@ pub fn Peer.start_search(
 ) {
   claim @territory.span == old @territory.span and @leased_at == old @leased_at
 
-  @searches[id] = Search.new(question, deadline, now)
+  @searches.start(id, question, deadline, now)
   @ask(id, now, edit outbox)
 }
 
@@ -346,30 +344,13 @@ pub fn Peer.on_alarm(edit self, id: SearchId, now: Int, edit outbox: Outbox) {
   claim only_advances(old @searches, @searches, old outbox, outbox)
 
   // No search outlives the alarm at its deadline.
-  claim if (old @searches).get(id)?.deadline is some(due) and now >= due.ends_at {
-    not @searches.has(id)
+  claim if (old @searches.running).get(id)?.deadline is some(due) and now >= due.ends_at {
+    not @searches.running.has(id)
   }
 
-  deadline = @searches.get(id)?.deadline else return  // It's already complete.
+  deadline = @searches.running.get(id)?.deadline else return  // It's already complete.
   if deadline.is_time_to_ask_again(now) { @ask(id, now, edit outbox) }
-  if now >= deadline.ends_at and @searches.has(id) { @finish(id, edit outbox) }
-}
-
-// Each search keeps its ground, and is answered once if it has ended, and otherwise not at all.
-spec fn only_advances(
-  before: Map<SearchId, Search>,
-  after: Map<SearchId, Search>,
-  old_outbox: Outbox,
-  outbox: Outbox,
-) -> Bool {
-  every id: SearchId {
-    new_answers = outbox.times_answered(id) - old_outbox.times_answered(id)
-    if after.get(id) is some(later) {
-      before.get(id) is some(earlier) and has_kept_ground(earlier, later) and new_answers == 0
-    } else {
-      new_answers == if before.has(id) { 1 } else { 0 }
-    }
-  }
+  if now >= deadline.ends_at and @searches.running.has(id) { @searches.finish(id, edit outbox) }
 }
 
 // Every try has the same id, so a report counts whichever try it answers.
@@ -379,14 +360,14 @@ fn Peer.ask(edit self, id: SearchId, now: Int, edit outbox: Outbox) {
 
   // Only a range search fans out, and only over names that were unsearched.
   claim before Peer.fan_out(span: asked) {
-    (old @searches).get(id) is some(earlier)
+    (old @searches.running).get(id) is some(earlier)
       and earlier.question is :range(_, _)
       and every name: Text {
         if asked.has(name) { any_has(earlier.tally.unsearched, name) }
       }
   }
 
-  search = @searches.get(id) else panic("the search is under way")
+  search = @searches.running.get(id) else panic("the search is under way")
   query = Query { id, origin: @me() }
   match search.question {
     :range(_, none) => for span in copy search.tally.unsearched {
@@ -509,7 +490,7 @@ fn Peer.report(edit self, query: Query, asked: Span, now: Int, edit outbox: Outb
   covered = @vouched_part(asked)
   if covered.is_empty() { return }
   if query.origin == @me() {
-    @on_report(query.id, query.origin, covered, now, edit outbox)
+    @searches.record(query.id, query.origin.name, covered, now, edit outbox)
   } else {
     outbox.send(query.origin, :report(query.id, covered))
   }
@@ -527,68 +508,4 @@ fn Peer.vouched_part(self, asked: Span) -> Span {
   claim every link in @links.right { not result.has(link.to.name) }
 
   asked.overlap(@territory.span)
-}
-
-// If the search is still running, the report is recorded, and is in the answer if that ends it.
-spec fn takes_report(
-  before: Map<SearchId, Search>,
-  after: Map<SearchId, Search>,
-  old_outbox: Outbox,
-  outbox: Outbox,
-  id: SearchId,
-  peer: Str,
-  covered: Span,
-) -> Bool {
-  search =
-    before.get(id) else return identical(after, before) and outbox.answers == old_outbox.answers
-  if after.get(id) is some(recorded) {
-    return is_recorded(search, recorded, peer, covered) and outbox.answers == old_outbox.answers
-  }
-
-  (answered, answer) = outbox.answers.last() else return false
-  outbox.answers.size == old_outbox.answers.size + 1 and answered == id and any recorded: Search {
-    is_recorded(search, recorded, peer, covered) and is_answer(answer, recorded)
-  }
-}
-
-fn Peer.on_report(
-  edit self,
-  id: SearchId,
-  from: Contact,
-  covered: Span,
-  now: Int,
-  edit outbox: Outbox,
-) {
-  claim outbox.messages == old outbox.messages
-  claim identical(self, Peer { ..old self, searches: @searches })
-  claim takes_report(old @searches, @searches, old outbox, outbox, id, from.name, covered)
-
-  edit search = @searches.get(id) else return  // It came too late.
-  search.record(from.name, covered, now)
-  @finish_if_over(id, now, edit outbox)
-}
-
-fn Peer.finish_if_over(edit self, id: SearchId, now: Int, edit outbox: Outbox) {
-  claim outbox.messages == old outbox.messages
-  claim identical(self, Peer { ..old self, searches: @searches })
-
-  // A search is either left as it was, or ends with one answer, which is its own.
-  claim if (old @searches).get(id) is some(before) {
-    if before.is_over(now) {
-      not @searches.has(id) and outbox.answers == old outbox.answers + [(id, before.answer())]
-    } else {
-      identical(@searches, old @searches) and outbox.answers == old outbox.answers
-    }
-  }
-
-  search = @searches.get(id) else panic("the search is under way")
-  if search.is_over(now) { @finish(id, edit outbox) }
-}
-
-fn Peer.finish(edit self, id: SearchId, edit outbox: Outbox) {
-  claim (old @searches).get(id) is some(ended)
-    and outbox.answers == old outbox.answers + [(id, ended.answer())]
-
-  search = @searches.swap_remove(id) else panic("the search is under way")
-  outbox.answers.push((id, search.answer()))
 }

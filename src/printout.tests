@@ -3,6 +3,10 @@
 // Such as `[ann, bob)`. An end that's none is `*`.
 pub data Stretch { low: Text?, has_low: Bool, high: Text?, has_high: Bool }
 
+pub fn Stretch.inclusive(low: Text?, high: Text?) -> Stretch {
+  Stretch { low, has_low: low is not none, high, has_high: high is not none }
+}
+
 pub fn Stretch.has(self, name: Str) -> Bool {
   is_too_low = @low is some(low) and (name < low or (name == low and not @has_low))
   is_too_high = @high is some(high) and (name > high or (name == high and not @has_high))

@@ -1,6 +1,4 @@
-fn from_up_to(low: Str, high: Str) -> Span { Span { from: :before(low), to: :before(high) } }
-
-fn Answer.gaps(self) -> List<Text> { @unsearched.map(span => span.notation()) }
+import ./helpers { from_up_to, gaps }
 
 test "what nobody reports on stays unsearched" {
   var tally = Tally.new(Span.inclusive("b", "y"))
@@ -8,7 +6,7 @@ test "what nobody reports on stays unsearched" {
   tally.record("a", from_up_to("a", "c"))
   tally.record("c", from_up_to("c", "k"))
   expect tally.answer().matches == ["c", "m"]
-  expect tally.answer().gaps() == ["[k, m)", "[p, y]"]
+  expect gaps(tally.answer()) == ["[k, m)", "[p, y]"]
 }
 
 test "a report that comes twice counts once" {
