@@ -1,7 +1,7 @@
 // The lowest few of the names that a search has found. They're kept in order as they come, so that
 // each report can be judged without sorting all that's been found.
 import ./spans { Cut, Span }
-import ./tally { Answer, any_has, is_ascending }
+import ./tally { any_has, is_ascending }
 
 pub type Count = Int where 1 <= it <= 1_000_000_000
 
@@ -70,21 +70,20 @@ pub fn Page.add(edit self, name: Str) {
 }
 
 // Keeps just the parts of the unsearched stretches in which a name for this page could be hiding.
-pub fn Page.answer(self, unsearched: [Span]) -> Answer {
-  claim result.matches == @names
+pub fn Page.gaps(self, unsearched: [Span]) -> List<Span> {
   claim every name: Text {
-    any_has(result.unsearched, name) == (any_has(unsearched, name) and not @end().is_below(name))
+    any_has(result, name) == (any_has(unsearched, name) and not @end().is_below(name))
   }
 
   end = @end()
-  Answer {
-    matches: @names,
-    unsearched: unsearched.map(span => span.part_below(end)).filter(span => not span.is_empty()),
-  }
+  unsearched.map(span => span.part_below(end)).filter(span => not span.is_empty())
 }
 
 // Being full isn't enough, since a lower name's report may be late or lost.
 pub fn Page.is_complete(self, unsearched: [Span]) -> Bool {
+  proved require every span in unsearched { not span.is_empty() }
+  claim result == @gaps(unsearched).is_empty()
+
   end = @end()
   unsearched.all(span => end.is_at_most(span.from))
 }

@@ -361,7 +361,7 @@ fn Peer.ask(edit self, id: SearchId, now: Int, edit outbox: Outbox) {
   // Only a range search fans out, and only over names that were unsearched.
   claim before Peer.fan_out(span: asked) {
     (old @searches.running).get(id) is some(earlier)
-      and earlier.question is :range(_, _)
+      and earlier.question() is :range(_, _)
       and every name: Text {
         if asked.has(name) { any_has(earlier.tally.unsearched, name) }
       }
@@ -369,13 +369,8 @@ fn Peer.ask(edit self, id: SearchId, now: Int, edit outbox: Outbox) {
 
   search = @searches.running.get(id) else panic("the search is under way")
   query = Query { id, origin: @me() }
-  match search.question {
-    :range(_, none) => for span in copy search.tally.unsearched {
-      @fan_out(query, span, now, edit outbox)
-    }
-    :range(_, some(_)) => for span in search.answer().unsearched {
-      @fan_out(query, span, now, edit outbox)
-    }
+  match search.goal {
+    :all | :first(_) => for gap in search.gaps() { @fan_out(query, gap, now, edit outbox) }
     :nearest(target) => @close_in(query, target, now, edit outbox)
   }
 }
