@@ -2,12 +2,11 @@
 import ./board { Board, Word, notice_period }
 import ./deadline { Deadline }
 import ./links { Contact, Links, Side, shared_level }
-import ./messages { Lease, Message, Neighbors, Outbox, Outgoing, Query, SearchId }
-import ./origin { Searches, only_advances, takes_report }
-import ./routes { is_onward, is_toward }
+import ./messages { Lease, Message, Neighbors, Outbox, SearchId }
+import ./origin { Searches, only_advances }
+import ./relay { Relay }
 import ./search { Question }
 import ./spans { Span }
-import ./tally { any_has }
 import ./territory { Territory }
 
 pub const ticks_per_beat = 20
@@ -52,9 +51,7 @@ pub type Peer {
   changed_at_beat: Int = 0,
   greeted: Set<Text> = Set(),  // Many neighbors name the same peer, and one hello a beat is enough.
 }
-  claim @territory.span.has(@links.owner.name)
-  claim every link in @links.left { not @territory.span.has(link.to.name) }
-  claim every link in @links.right { not @territory.span.has(link.to.name) }
+  claim @territory.fits(@links)
 
 pub fn Peer.founder(me: Contact, now: Int) -> Peer {
   Peer { ..Peer.newcomer(me, now), territory: Territory.of(Span.everything()) }
@@ -225,8 +222,10 @@ pub fn Peer.receive(edit self, from: Contact, message: Message, now: Int, edit o
     // allow(slow-guard): It compares two names, to see that the span isn't empty.
     :bid(lease) => if @board.bid(from, lease.span, now) { outbox.send(from, :grant(lease)) }
     :grant(lease) => @on_grant(lease, now, edit outbox)
-    :range(query, span) => @fan_out(query, span, now, edit outbox)
-    :nearest(query, target) => @close_in(query, target, now, edit outbox)
+    :range(query, span) =>
+      Relay(@links, @territory).fan_out(query, span, now, edit @searches, edit outbox)
+    :nearest(query, target) =>
+      Relay(@links, @territory).close_in(query, target, now, edit @searches, edit outbox)
     :report(id, covered) => @searches.record(id, from.name, covered, now, edit outbox)
   }
 }
@@ -335,7 +334,7 @@ pub fn Peer.start_search(
   claim @territory.span == old @territory.span and @leased_at == old @leased_at
 
   @searches.start(id, question, deadline, now)
-  @ask(id, now, edit outbox)
+  Relay(@links, @territory).ask(id, now, edit @searches, edit outbox)
 }
 
 // Call this at each of a deadline's alarms, once that tick's messages have been received.
@@ -349,158 +348,9 @@ pub fn Peer.on_alarm(edit self, id: SearchId, now: Int, edit outbox: Outbox) {
   }
 
   deadline = @searches.running.get(id)?.deadline else return  // It's already complete.
-  if deadline.is_time_to_ask_again(now) { @ask(id, now, edit outbox) }
+  if deadline.is_time_to_ask_again(now) {
+    Relay(@links, @territory).ask(id, now, edit @searches, edit outbox)
+  }
+
   if now >= deadline.ends_at and @searches.running.has(id) { @searches.finish(id, edit outbox) }
-}
-
-// Every try has the same id, so a report counts whichever try it answers.
-fn Peer.ask(edit self, id: SearchId, now: Int, edit outbox: Outbox) {
-  claim identical(self, Peer { ..old self, searches: @searches })
-  claim only_advances(old @searches, @searches, old outbox, outbox)
-
-  // Only a range search fans out, and only over names that were unsearched.
-  claim before Peer.fan_out(span: asked) {
-    (old @searches.running).get(id) is some(earlier)
-      and earlier.question() is :range(_, _)
-      and every name: Text {
-        if asked.has(name) { any_has(earlier.tally.unsearched, name) }
-      }
-  }
-
-  search = @searches.running.get(id) else panic("the search is under way")
-  query = Query { id, origin: @me() }
-  match search.goal {
-    :all | :first(_) => for gap in search.gaps() { @fan_out(query, gap, now, edit outbox) }
-    :nearest(target) => @close_in(query, target, now, edit outbox)
-  }
-}
-
-fn Peer.fan_out(edit self, query: Query, span: Span, now: Int, edit outbox: Outbox) {
-  claim only_advances(old @searches, @searches, old outbox, outbox)
-
-  // Each name that's asked about is either passed on once, or is in the cell and reported on here.
-  claim every name: Text {
-    outbox.messages.count(sent => sent.asks_about(query, name))
-      == (old outbox.messages).count(sent => sent.asks_about(query, name))
-        + if span.has(name) and not @links.cell().has(name) { 1 } else { 0 }
-  }
-
-  claim every name: Text {
-    if span.has(name) and @links.cell().has(name) {
-      any Peer.report(query: same, asked: asked) returned _ { same == query and asked.has(name) }
-    }
-  }
-
-  // No name is both passed on and reported on, or a lost branch could look as if it was searched.
-  claim before Peer.report(asked: asked) {
-    every name: Text {
-      if asked.has(name) { span.has(name) and (old @links).cell().has(name) }
-    }
-  }
-
-  claim before Outbox.send(_, to, message) {
-    message is :report(_, _)
-      or (message is :range(_, part) and is_onward((old @links).owner.name, span, to.name, part))
-  }
-
-  branches = @links.divide(span)
-  for at, branch in branches {
-    invariant identical(@links, old @links)
-    invariant only_advances(old @searches, @searches, old outbox, outbox)
-    invariant every name: Text {
-      if @links.cell().has(name) and branches[..at].count(done => done.span.has(name)) > 0 {
-        any Peer.report(query: same, asked: asked) returned _ { same == query and asked.has(name) }
-      }
-    }
-
-    invariant every name: Text {
-      outbox.messages.count(sent => sent.asks_about(query, name))
-        == (old outbox.messages).count(sent => sent.asks_about(query, name))
-          + if @links.cell().has(name) {
-            0
-          } else {
-            branches[..at].count(done => done.span.has(name))
-          }
-    }
-
-    if branch.to == @me() {
-      @report(query, branch.span, now, edit outbox)
-    } else {
-      outbox.send(branch.to, :range(query, branch.span))
-    }
-  }
-}
-
-fn Peer.close_in(edit self, query: Query, target: Str, now: Int, edit outbox: Outbox) {
-  // It's either passed on toward the target, or has got there and is reported on.
-  claim if @links.cell().has(target) {
-    Peer.report(query: query, asked: Span.everything()) called
-  } else {
-    Peer.report never called
-      and outbox.messages.last() is some(sent)
-      and sent.message == :nearest(query, target)
-      and sent.to is :peer(to)
-      and is_toward(target, @me().name, to.name)
-  }
-
-  next = @links.next_hop(target)
-  if next != @me() {
-    outbox.send(next, :nearest(query, target))
-    return
-  }
-
-  @report(query, Span.everything(), now, edit outbox)
-
-  // The peer above the target has to answer for itself, since it may have failed.
-  if @me().name < target and @links.pointer(:right, 0) is some(above) {
-    outbox.send(above, :range(query, Span.only(above.name)))
-  }
-}
-
-// Reports straight to the origin, so that a relay which fails later takes no results with it.
-fn Peer.report(edit self, query: Query, asked: Span, now: Int, edit outbox: Outbox) {
-  claim identical(self, Peer { ..old self, searches: @searches })
-  claim only_advances(old @searches, @searches, old outbox, outbox)
-
-  // The origin is told of just what was asked and is in the territory, and nothing else is sent.
-  claim if @vouched_part(asked).is_empty() {
-    identical(@searches, old @searches) and outbox == old outbox
-  } else if query.origin == @me() {
-    outbox.messages == old outbox.messages
-      and takes_report(
-        old @searches,
-        @searches,
-        old outbox,
-        outbox,
-        query.id,
-        @me().name,
-        @vouched_part(asked),
-      )
-  } else {
-    outbox.messages
-      == old outbox.messages
-        + [Outgoing { to: :peer(query.origin), message: :report(query.id, @vouched_part(asked)) }]
-  }
-
-  covered = @vouched_part(asked)
-  if covered.is_empty() { return }
-  if query.origin == @me() {
-    @searches.record(query.id, query.origin.name, covered, now, edit outbox)
-  } else {
-    outbox.send(query.origin, :report(query.id, covered))
-  }
-}
-
-fn Peer.vouched_part(self, asked: Span) -> Span {
-  claim every name: Text {
-    result.has(name) == (asked.has(name) and @territory.span.has(name))
-  }
-
-  claim result.has(@me().name) == asked.has(@me().name)
-
-  // A report never tells the origin that a neighbor isn't there.
-  claim every link in @links.left { not result.has(link.to.name) }
-  claim every link in @links.right { not result.has(link.to.name) }
-
-  asked.overlap(@territory.span)
 }

@@ -18,6 +18,13 @@ pub type Territory { pub readonly span: Span, unacknowledged: List<Handover> = [
 
 pub fn Territory.of(span: Span) -> Territory { Territory { span } }
 
+// It has its owner's name, and no neighbor's.
+pub spec fn Territory.fits(self, links: Links) -> Bool {
+  @span.has(links.owner.name)
+    and (every link in links.left { not @span.has(link.to.name) })
+    and (every link in links.right { not @span.has(link.to.name) })
+}
+
 // Becomes the part of a lease that's in the owner's cell, and hands the rest to its neighbors.
 pub fn Territory.hold(edit self, lease: Lease, links: Links, edit outbox: Outbox) {
   claim every name: Text {
