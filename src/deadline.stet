@@ -1,5 +1,6 @@
 // The timetable of a search that keeps trying: when it asks again, and when it runs out.
 
+// The claims below spell this figure out in order to check it.
 const ticks_per_try = 50
 
 pub data Deadline { began_at: Int, ends_at: Int }

@@ -12,6 +12,7 @@ import ./territory { Territory }
 pub type Relay { pub readonly links: read Links, pub readonly territory: read Territory }
   claim @territory.fits(@links)
 
+// It borrows two fields and not the whole peer, which leaves the peer's searches free to be edited.
 pub fn Relay.new(links: Links, territory: Territory) -> Relay {
   proved require territory.fits(links)
 
