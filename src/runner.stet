@@ -3,7 +3,7 @@ import ./audit
 import ./deadline { Deadline }
 import ./messages { SearchId }
 import ./network { Network, Outcome }
-import ./report
+import ./wording
 import ./script { Line, Mistake, TimeLimit, Wanted }
 import ./search { Question }
 import ./spans { Span }
@@ -53,7 +53,7 @@ pub fn Runner.run(edit self, line: Line) uses nothing {
     :show(names) => {
       @check_running(names, line)
       for name in if names.is_empty() { @network.names() } else { names } {
-        @output.add(report.pointer_lines(@network.peer(name).links))
+        @output.add(wording.pointer_lines(@network.peer(name).links))
       }
     }
   }
@@ -171,10 +171,10 @@ fn Runner.print_outcomes(edit self) {
 
 fn Runner.print_outcome(edit self, outcome: Outcome) {
   asked = @asked.swap_remove(outcome.id) else panic("a search has only one outcome")
-  verdict = report.verdict(outcome.answer)
+  verdict = wording.verdict(outcome.answer)
   answer = outcome.answer
     else Answer { matches: [], unsearched: [question_for(asked.wanted).scope()] }
-  took = report.time_taken(@network.now - asked.started_at)
-  @output.add("{report.search_title(asked.wanted, asked.origin)}: {verdict} after {took}\n")
-  @output.add(report.answer_lines(asked.wanted, answer))
+  took = wording.time_taken(@network.now - asked.started_at)
+  @output.add("{wording.search_title(asked.wanted, asked.origin)}: {verdict} after {took}\n")
+  @output.add(wording.answer_lines(asked.wanted, answer))
 }
