@@ -25,8 +25,19 @@ pub fn within(network: Network, ticks: Int) -> Deadline {
   Deadline { began_at: network.now, ends_at: network.now + ticks }
 }
 
+pub fn start(
+  edit network: Network,
+  origin: Str,
+  question: Question,
+  deadline: Deadline? = none,
+) -> SearchId {
+  id = network.new_search_id()
+  network.start_search(id, origin, question, deadline)
+  id
+}
+
 pub fn ask(edit network: Network, origin: Str, question: Question) -> Answer {
-  id = network.start_search(origin, question)
+  id = start(edit network, origin, question)
   wait_for_answer(edit network, id)
 }
 

@@ -47,6 +47,12 @@ pub fn Network.names(self) -> List<Text> { @hosts.keys().sorted() }
 
 fn Network.host(self, name: Str) -> edit Host { @hosts.get(name) else panic("the peer is running") }
 
+// It's none once this run of the peer has crashed, even if its name has joined again.
+fn Network.host_of_run(self, run: Contact) -> edit Host? {
+  edit host = @hosts.get(run.name) else return none
+  if host.peer.me() == run { host } else { none }
+}
+
 pub fn Network.peer(self, name: Str) -> read Peer { @host(name).peer }
 
 fn Network.island(self, name: Str) -> Int { @cut_off.get(name) else mainland }
@@ -65,7 +71,7 @@ fn Network.is_stray(self, event: Event) -> Bool {
   :arrival(packet) = event else return false
   if not @can_reach_entry(packet.from.name) { return false }
   speaker = if packet.message is :seek(seeker) { seeker } else { packet.from }
-  has_crashed = not @is_running(speaker.name) or @peer(speaker.name).me() != speaker
+  has_crashed = @host_of_run(speaker) is none
   has_crashed or not @can_reach_entry(speaker.name)
 }
 
@@ -122,21 +128,16 @@ fn Network.choose_entry(edit self) {
   if @entry != previous and @entry is some(entry) { @host(entry.name).peer.become_entry(now) }
 }
 
-// Every search has exactly one outcome, sooner or later, and one more each time it's moved.
-pub fn Network.start_search(
-  edit self,
-  origin: Str,
-  question: Question,
-  deadline: Deadline? = none,
-) -> SearchId {
+// Ids count up, so they put searches in the order that they began.
+pub fn Network.new_search_id(edit self) -> SearchId {
   id = SearchId(@searches_started)
   @searches_started += 1
-  @start_search_as(id, origin, question, deadline)
   id
 }
 
-// A search whose origin has crashed starts afresh this way, and keeps its place among the others.
-pub fn Network.start_search_as(
+// Each call leads to exactly one outcome, sooner or later. If that's a crash, the search may be
+// started again elsewhere with the same id, which keeps its place among the others.
+pub fn Network.start_search(
   edit self,
   id: SearchId,
   origin: Str,
@@ -182,17 +183,17 @@ fn Network.tick(edit self) {
 }
 
 fn Network.ring(edit self, alarm: Alarm, edit outbox: Outbox) {
-  edit host = @hosts.get(alarm.origin.name) else return
-  if host.peer.me() != alarm.origin { return }  // This was the alarm of a run that crashed.
-  host.peer.on_alarm(alarm.id, @now, edit outbox)
+  now = @now
+  edit host = @host_of_run(alarm.origin) else return
+  host.peer.on_alarm(alarm.id, now, edit outbox)
   @dispatch(alarm.origin, edit outbox)
   @set_alarm(alarm)
 }
 
 fn Network.beat(edit self, who: Contact, edit outbox: Outbox) {
-  edit host = @hosts.get(who.name) else return
-  if host.peer.me() != who { return }  // This was the timer of a run that crashed.
-  host.peer.beat(@now, edit outbox)
+  now = @now
+  edit host = @host_of_run(who) else return
+  host.peer.beat(now, edit outbox)
   @dispatch(who, edit outbox)
   @schedule(ticks_per_beat, :beat(who))
 }

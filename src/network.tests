@@ -1,4 +1,4 @@
-import ./helpers { expect_skip_graph, network_of, numbered, wait_with_one_holder }
+import ./helpers { expect_skip_graph, network_of, numbered, start, wait_with_one_holder }
 import ./spans { Span }
 
 test "peers that join one at a time form a skip graph" {
@@ -289,7 +289,7 @@ test "a message gets through exactly when its two ends are connected as it arriv
   var network = network_of(quartet, 1), is_connected = true
   network.max_delay = 1
   network.shift(earlier, pair, edit is_connected)
-  _ = network.start_search(quartet[pair], :range(Span.only(quartet[pair + 1]), none))
+  _ = start(edit network, quartet[pair], :range(Span.only(quartet[pair + 1]), none))
 
   network.shift(during_question, pair, edit is_connected)
   network.wait(1)

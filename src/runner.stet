@@ -14,9 +14,21 @@ const max_wait = 5000
 
 const ticks_per_audit = 10
 
-data Asked { wanted: Wanted, origin: Text, has_from: Bool, started_at: Int, deadline: Deadline? }
+// A search that the script has asked for, and that hasn't been printed yet.
+data Asked { wanted: Wanted, origin: Text, has_from: Bool, began_at: Int, within: TimeLimit? }
 
-fn Asked.outlives_origin(self) -> Bool { @deadline is not none and not @has_from }
+fn Asked.question(self) -> Question {
+  match @wanted {
+    :range(low, high, first) => :range(Span.inclusive(low, high), first)
+    :nearest(target) => :nearest(target)
+  }
+}
+
+fn Asked.deadline(self) -> Deadline? {
+  @within.map(ticks => Deadline { began_at: @began_at, ends_at: @began_at + ticks })
+}
+
+fn Asked.outlives_origin(self) -> Bool { @within is not none and not @has_from }
 
 pub type Runner {
   pub readonly network: Network,
@@ -96,7 +108,7 @@ fn Runner.crash(edit self, names: [Text]) {
 
   var moving = List<SearchId>()
   for outcome in @network.take_outcomes() {
-    if @running_search(outcome.id).outlives_origin() and @network.entry is not none {
+    if @asked[outcome.id].outlives_origin() and @network.entry is not none {
       moving.push(outcome.id)
     } else {
       @print_outcome(outcome)
@@ -106,15 +118,10 @@ fn Runner.crash(edit self, names: [Text]) {
   for id in moving.sorted() { @move_to_entry(id) }
 }
 
-fn Runner.running_search(self, id: SearchId) -> edit Asked {
-  @asked.get(id) else panic("the search hasn't been printed")
-}
-
 fn Runner.move_to_entry(edit self, id: SearchId) {
   origin = copy @network.entry?.name else panic("a peer is left")
-  @running_search(id).origin = origin
-  asked = @running_search(id)
-  @network.start_search_as(id, origin, question_for(asked.wanted), asked.deadline)
+  @asked[id].origin = origin
+  @start_at_origin(id)
 }
 
 fn Runner.settle(edit self) {
@@ -138,26 +145,17 @@ fn Runner.search(edit self, wanted: Wanted, named_origin: Text?, within: TimeLim
     else fail Mistake { line_number: line.number, message: "no peer is running" }
   @check_running([origin], line)
 
-  now = @network.now
-  deadline = within.map(ticks => Deadline { began_at: now, ends_at: now + ticks })
-  id = @network.start_search(origin, question_for(wanted), deadline)
-  @asked[id] = Asked {
-    wanted,
-    origin,
-    has_from: named_origin is not none,
-    started_at: now,
-    deadline,
-  }
-
+  id = @network.new_search_id()
+  has_from = named_origin is not none
+  @asked[id] = Asked { wanted, origin, has_from, began_at: @network.now, within }
+  @start_at_origin(id)
   @print_outcomes()
   while not line.is_background and @asked.has(id) { @tick() }
 }
 
-fn question_for(wanted: Wanted) -> Question {
-  match wanted {
-    :range(low, high, first) => :range(Span.inclusive(low, high), first)
-    :nearest(target) => :nearest(target)
-  }
+fn Runner.start_at_origin(edit self, id: SearchId) {
+  asked = @asked[id]
+  @network.start_search(id, asked.origin, asked.question(), asked.deadline())
 }
 
 fn Runner.tick(edit self) {
@@ -170,11 +168,10 @@ fn Runner.print_outcomes(edit self) {
 }
 
 fn Runner.print_outcome(edit self, outcome: Outcome) {
-  asked = @asked.swap_remove(outcome.id) else panic("a search has only one outcome")
+  asked = @asked.swap_remove(outcome.id) else panic("a search is printed only once")
   verdict = wording.verdict(outcome.answer)
-  answer = outcome.answer
-    else Answer { matches: [], unsearched: [question_for(asked.wanted).scope()] }
-  took = wording.time_taken(@network.now - asked.started_at)
+  answer = outcome.answer else Answer { matches: [], unsearched: [asked.question().scope()] }
+  took = wording.time_taken(@network.now - asked.began_at)
   @output.add("{wording.search_title(asked.wanted, asked.origin)}: {verdict} after {took}\n")
   @output.add(wording.answer_lines(asked.wanted, answer))
 }

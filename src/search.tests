@@ -1,4 +1,4 @@
-import ./helpers { ask, from_up_to, gaps, network_of, numbered, wait_for_answer, within }
+import ./helpers { ask, from_up_to, gaps, network_of, numbered, start, wait_for_answer, within }
 import ./network { Network }
 
 fn range_of(low: Str?, high: Str?, first: Count? = none) -> Question {
@@ -71,7 +71,7 @@ test "when every message is lost, only the origin's own stretch is searched" {
 
 test "a search whose origin crashes has no answer" {
   var network = perfect_eight()
-  id = network.start_search("a", range_of("c", "g"))
+  id = start(edit network, "a", range_of("c", "g"))
   network.crash("a")
   network.wait(400)
   expect network.take_outcomes().map(outcome => (outcome.id, outcome.answer)) == [(id, none)]
@@ -127,7 +127,7 @@ test "a search with a deadline outlasts silence, and ends exactly on time" {
   var network = perfect_eight()
   network.loss = 100
   deadline = within(network, each(1, 49, 50, 51, 300, 777))
-  id = network.start_search("d", range_of("b", "g"), deadline)
+  id = start(edit network, "d", range_of("b", "g"), deadline)
   answer = wait_for_answer(edit network, id)
   expect network.now == deadline.ends_at
   expect answer.matches == ["d"] and gaps(answer) == ["[b, d)", "[e, g]"]
@@ -139,7 +139,7 @@ test "a search with a deadline is complete once a crash has been mended" {
   (question, matches): (Question, List<Text>) =
     each((range_of("c", "g"), ["c", "d", "f", "g"]), (:nearest("e"), ["d", "f"]))
   deadline = within(network, 1000)
-  id = network.start_search("a", question, deadline)
+  id = start(edit network, "a", question, deadline)
   expect wait_for_answer(edit network, id) == Answer { matches, unsearched: [] }
   expect network.now < deadline.ends_at
 }
@@ -147,7 +147,7 @@ test "a search with a deadline is complete once a crash has been mended" {
 test "a report counts even if it comes several tries late" {
   var network = perfect_eight()
   network.max_delay = 1
-  id = network.start_search("a", range_of("b", "b"), within(network, 5000))
+  id = start(edit network, "a", range_of("b", "b"), within(network, 5000))
 
   // The question arrives at once, its report is slow, and every later try is lost.
   network.max_delay = 2000
