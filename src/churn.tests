@@ -4,7 +4,8 @@ import ./audit
 import ./helpers { expect_one_holder, expect_skip_graph }
 import ./messages { SearchId }
 import ./network { Percent, usual_max_delay }
-import ./printout { Printed, Stretch, limit, read_searches }
+import ./printout { Printed, Stretch, read_searches }
+import ./request { Request, Sought, command, script_line }
 import ./runner { Runner }
 import ./script
 import ./tally { Answer }
@@ -23,11 +24,8 @@ table Pause | ticks: Int {
   mended    | 410
 }
 
-type Churn =
-  | join(Group)
-  | crash(Group)
-  | range(Pick, low: Pick?, high: Pick?)
-  | nearest(Pick, target: Pick)
+type Turnover = join(Group) | crash(Group)
+type Churn = turnover(Turnover) | search(Sought<Pick>, from: Pick)
 
 type Step =
   | churn(Churn)
@@ -38,15 +36,10 @@ type Step =
   | delay(Lag)
   | stall(Stall)
 
-type TimeLimit = Int where 1 <= it <= 1000
-type Count = Int where 1 <= it <= 12
-
-// How a search is asked for. With no origin, its line has no `from`.
-data Options { origin: Int?, within: TimeLimit? = none, first: Count? = none }
-
-type Sought = range(low: Pick?, high: Pick?) | nearest(target: Pick)
-
+const everyone: Sought<Pick> = :range(none, none, none)
 const first_peers: Group = 0b1011_0110_1101
+
+fn pick(number: Int) -> Pick { number % 72 }
 
 fn letters() -> List<Text> { List.filled_by(12, n => "{Char(u8(97 + n))}") }
 
@@ -56,27 +49,35 @@ fn crowd() -> List<Text> {
   stems.flat_map(stem => ["", ")", "*", ",", ":", "]"].map(tail => "{stem}{tail}")).sorted()
 }
 
-// What was true while one search ran. A nearest search has a target, and no limits.
+// What was true while one search ran.
 data Watched {
   id: SearchId,
-  command: Text,
-  options: Options,
+  request: Request<Text>,
   started_at: Int,
   origin: Text,
-  range: Stretch,
-  target: Text?,
   ever_running: List<Text>,
   always_owed: List<Text>,
   progress: Answer? = none,  // What its origin knew at the last tick.
 }
 
-fn Watched.title(self) -> Text { "{@command} from {@origin}" }
+fn Watched.title(self) -> Text { "{command(@request.sought)} from {@origin}" }
 
-fn Watched.can_move(self) -> Bool { @options.within is not none and @options.origin is none }
+fn Watched.scope(self) -> Stretch {
+  match @request.sought {
+    :range(low, high, _) => Stretch.inclusive(low, high)
+    :nearest(_) => Stretch.inclusive(none, none)
+  }
+}
+
+fn Watched.target(self) -> Text? {
+  if @request.sought is :nearest(target) { target } else { none }
+}
+
+fn Watched.can_move(self) -> Bool { @request.within is not none and @request.from is none }
 
 // Once a search with `first` has its count of matches, no name after this one matters.
 fn Watched.page_end(self, matches: [Text]) -> Text? {
-  count = try @options.first
+  count = try @request.first()
   expect matches.size <= count
   matches.get(count - 1)
 }
@@ -105,7 +106,7 @@ type World {
 
 fn World.new(seed: Int, cast: [Text]) -> World { World { cast, runner: Runner.new(seed) } }
 
-fn World.name(self, pick: Pick) -> Text { @cast[pick % @cast.size] }
+fn World.name(self, at: Pick) -> Text { @cast[at % @cast.size] }
 
 // Each of the low 12 bits stands for a twelfth of the cast. That's every twelfth name if the next
 // bit is set, and otherwise a run of neighbors.
@@ -146,25 +147,14 @@ fn World.running(self, group: Group) -> List<Text> {
 
 fn World.act(edit self, churn: Churn) {
   match churn {
-    :join(group) => @join(@members(group).filter(name => not @runner.network.is_running(name)))
-    :crash(group) => @crash(@running(group))
-    :range(origin, low, high) => @seek(:range(low, high), Options { origin })
-    :nearest(origin, target) => @seek(:nearest(target), Options { origin })
+    :turnover(:join(group)) => @join(group)
+    :turnover(:crash(group)) => @crash(group)
+    :search(sought, from) => @search(Request { sought, from })
   }
 }
 
-fn World.seek(edit self, sought: Sought, options: Options) {
-  match sought {
-    :range(some(a), some(b)) => @range(options, min(@name(a), @name(b)), max(@name(a), @name(b)))
-    :range(low, high) => {
-      @range(options, low.map(at => @name(at)) else "*", high.map(at => @name(at)) else "*")
-    }
-    :nearest(target) =>
-      @search(options, "nearest {@name(target)}", Stretch.inclusive(none, none), @name(target))
-  }
-}
-
-fn World.join(edit self, names: [Text]) {
+fn World.join(edit self, group: Group) {
+  names = @members(group).filter(name => not @runner.network.is_running(name))
   if names.is_empty() { return }
   @run("join {names.join(" ")} &")
   for name in names {
@@ -173,7 +163,8 @@ fn World.join(edit self, names: [Text]) {
   }
 }
 
-fn World.crash(edit self, names: [Text]) {
+fn World.crash(edit self, group: Group) {
+  names = @running(group)
   if names.is_empty() { return }
   for name in names { @excuse(name) }
   @run("crash {names.join(" ")}")
@@ -189,41 +180,44 @@ fn World.isolate(edit self, group: Group) {
   if not names.is_empty() { @run("isolate {names.join(" ")}") }
 }
 
-fn World.range(edit self, options: Options, low: Str, high: Str) {
-  first = options.first.map(count => " first {count}") else ""
-  @search(options, "range {low} {high}{first}", Stretch.inclusive(limit(low), limit(high)), none)
+fn World.with_names(self, sought: Sought<Pick>) -> Sought<Text> {
+  match sought {
+    :range(some(a), some(b), first) =>
+      :range(min(@name(a), @name(b)), max(@name(a), @name(b)), first)
+    :range(low, high, first) => :range(low.map(at => @name(at)), high.map(at => @name(at)), first)
+    :nearest(target) => :nearest(@name(target))
+  }
 }
 
-fn World.search(edit self, options: Options, command: Str, range: Stretch, target: Text?) {
+fn World.search(edit self, drawn: Request<Pick>) {
   running = @runner.network.names()
   if running.is_empty() { return }
-  origin = options.origin.map(at => running[at % running.size])
-    else @runner.network.entry?.name
-    else panic("a peer is running")
+  request = Request<Text> {
+    sought: @with_names(drawn.sought),
+    from: drawn.from.map(at => running[at % running.size]),
+    within: drawn.within,
+  }
+
+  origin = request.from else @runner.network.entry?.name else panic("a peer is running")
   always_owed = running.filter(name => @standing(name).is_owed)
   started_at = @runner.network.now
   @watched.push(Watched {
     id: SearchId(@searches_started),
-    command,
-    options,
+    request,
     started_at,
     origin,
-    range,
-    target,
     ever_running: running,
     always_owed,
   })
 
   @searches_started += 1
-  from = if options.origin is none { "" } else { "from {origin}" }
-  within = options.within.map(ticks => "within {ticks}") else ""
-  @run("{command} {from} {within} &")
+  @run(script_line(request))
 }
 
 // Checks the searches with a deadline that haven't been printed yet.
 fn World.expect_progress(edit self) {
   for edit search in @watched {
-    within = search.options.within else continue
+    within = search.request.within else continue
     expect @runner.network.now < search.started_at + within
 
     running = @runner.network.peer(search.origin).searches.running.get(search.id)
@@ -231,7 +225,7 @@ fn World.expect_progress(edit self) {
     expect not answer.unsearched.is_empty()
     if search.progress is some(earlier) and earlier != answer {
       expect answer.unsearched.all(gap => earlier.unsearched.any(wider => wider.covers(gap)))
-      if search.target is none {
+      if search.target() is none {
         end = search.page_end(answer.matches)
         expect earlier.matches.all(
           name => answer.matches.has(name) or (end is some(last) and last < name)
@@ -280,12 +274,12 @@ fn World.check(edit self, printed: Printed) {
   search = @watched.remove(at else panic("a search is printed once, with the time that it took"))
   if not @runner.network.is_running(search.origin) {
     expect printed.verdict == "origin crashed"
-    expect printed.found.is_empty() and printed.unsearched == [search.range]
+    expect printed.found.is_empty() and printed.unsearched == [search.scope()]
     return
   }
 
   expect printed.verdict == if printed.unsearched.is_empty() { "complete" } else { "incomplete" }
-  if search.options.within is some(within) {
+  if search.request.within is some(within) {
     expect printed.took == within or (printed.took < within and printed.verdict == "complete")
   }
 
@@ -293,13 +287,13 @@ fn World.check(edit self, printed: Printed) {
   expect every i in 1..matches.size { matches[i - 1] < matches[i] }
   expect matches.all(name => search.ever_running.has(name))
   for (label, name) in printed.found {
-    target = search.target else name
+    target = search.target() else name
     expect label == if name < target { "below" } else if name > target { "above" } else { "match" }
   }
 
   // For a nearest search, this is where a closer name would be.
-  var range = copy search.range
-  if search.target is some(target) {
+  var range = search.scope()
+  if search.target() is some(target) {
     range = Stretch.inclusive(
       matches.first_where(name => name <= target),
       matches.last_where(name => name >= target),
@@ -351,11 +345,11 @@ test "no search passes over a peer while others join and crash" (
   set_time_limit(120s)
   var world = World.new(seed, letters())
   if is_lossy { world.run("loss 15") }
-  world.act(:join(first_peers))
+  world.join(first_peers)
   for (churn, pause) in steps {
     world.act(churn)
-    world.act(:range(seed % 12, 0, 11))
-    world.range(Options { origin: seed + 5 }, "*", "*")
+    world.search(Request { sought: :range(0, 11, none), from: pick(seed % 12) })
+    world.search(Request { sought: everyone, from: pick(seed + 5) })
     world.wait(pause.ticks)
   }
 
@@ -382,11 +376,11 @@ fn World.take_step(edit self, step: Step) {
 }
 
 fn World.play(edit self, steps: [(Step, Pause)], origin: Int) {
-  @act(:join(first_peers))
+  @join(first_peers)
   for (step, pause) in steps {
     @take_step(step)
-    @range(Options { origin }, @cast[1], @cast[@cast.size - 2])
-    @range(Options { origin: origin + 5 }, "*", "*")
+    @search(Request { sought: :range(1, @cast.size - 2, none), from: pick(origin) })
+    @search(Request { sought: everyone, from: pick(origin + 5) })
     @wait(pause.ticks)
   }
 
@@ -413,71 +407,47 @@ test "the rules hold for a crowd with awkward names, under any faults" (
   world.play(steps, seed)
 }
 
-data Round { step: Step, sought: Sought, origin: Pick?, within: TimeLimit, pause: Pause }
+data Round { step: Step, requests: [Request<Pick>; 3], pause: Pause }
 type Rounds = List<Round> where it.size <= 20
 
-test "a search with a deadline ends on time, loses no ground and passes over no peer" (
+// A heading has no `within`, so these searches begin a tick apart, and are told apart by that.
+fn World.play_rounds(edit self, rounds: [Round], loss: Percent, is_mild: Bool) {
+  @join(first_peers)
+  @wait(100)
+  @run("loss {if is_mild { loss / 4 } else { loss / 2 }}")
+  for round in rounds {
+    @take_step(round.step)
+    if round.step is :churn(:search(_, _)) { @wait(1) }
+    for request in round.requests {
+      @search(request)
+      @wait(1)
+    }
+
+    @search(Request { sought: everyone, within: 1000 })
+    @wait(round.pause.ticks)
+  }
+
+  @expect_recovery()
+}
+
+test "searches with within or first end on time, keep to their count, lose no ground and pass over no peer" (
   seed: u16,
-  is_crowded: Bool,
   loss: Percent,
+  is_mild: Bool,
   rounds: Rounds,
 ) {
   set_time_limit(120s)
-  var world = World.new(seed, if is_crowded { crowd() } else { letters() })
-  world.act(:join(first_peers))
-  world.wait(100)
-  world.run("loss {loss / 2}")
-  for round in rounds {
-    world.take_step(round.step)
-
-    // A heading has no `within`, so searches are told apart by when they began.
-    if round.step is :churn(:range(_, _, _) | :nearest(_, _)) { world.wait(1) }
-    world.seek(round.sought, Options {
-      origin: round.origin.map(at => Int(at)),
-      within: round.within,
-    })
-
-    world.wait(1)
-    world.range(Options { origin: none, within: 1000 }, "*", "*")
-    world.wait(round.pause.ticks)
-  }
-
-  world.expect_recovery()
+  var world = World.new(seed, letters())
+  world.play_rounds(rounds, loss, is_mild)
 }
 
-data PageRound {
-  step: Step,
-  low: Pick?,
-  high: Pick?,
-  first: Count,
-  origin: Pick?,
-  within: TimeLimit?,
-  pause: Pause,
-}
-
-type PageRounds = List<PageRound> where it.size <= 20
-
-test "a search with first keeps to its count, and passes over no peer before its last match" (
+test "the rules for within and first hold for a crowd too" (
   seed: u16,
-  is_crowded: Bool,
   loss: Percent,
-  rounds: PageRounds,
+  is_mild: Bool,
+  rounds: Rounds,
 ) {
   set_time_limit(120s)
-  var world = World.new(seed, if is_crowded { crowd() } else { letters() })
-  world.act(:join(first_peers))
-  world.wait(100)
-  world.run("loss {loss / 4}")
-  for round in rounds {
-    world.take_step(round.step)
-    world.seek(:range(round.low, round.high), Options {
-      origin: round.origin.map(at => Int(at)),
-      within: round.within,
-      first: round.first,
-    })
-
-    world.wait(round.pause.ticks)
-  }
-
-  world.expect_recovery()
+  var world = World.new(seed, crowd())
+  world.play_rounds(rounds, loss, is_mild)
 }

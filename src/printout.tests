@@ -13,7 +13,7 @@ pub fn Stretch.has(self, name: Str) -> Bool {
   not is_too_low and not is_too_high
 }
 
-pub fn limit(word: Str) -> Text? {
+fn limit(word: Str) -> Text? {
   if word == "*" { none } else { word }
 }
 
