@@ -14,10 +14,7 @@ expect readme.contains("A cut of up to {safe_cut} ticks is safe")
 fn passes_over(output: Str, name: Str) -> Bool {
   searches = read_searches(output)
   expect not searches.is_empty()
-  searches.any(search => {
-    not search.found.any(found => found.1 == name)
-      and not search.unsearched.any(gap => gap.has(name))
-  })
+  searches.any(search => search.mentions(name) == 0)
 }
 
 fn cut_after_a_crash(ticks: Int) -> Text { "crash b\nwait 150\nisolate c\nwait {ticks}\nheal" }

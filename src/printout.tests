@@ -26,6 +26,13 @@ pub data Printed {
   unsearched: List<Stretch> = [],
 }
 
+pub fn Printed.matches(self) -> List<Text> { @found.map(found => found.1) }
+
+// How many of the matches and the unsearched stretches have this name.
+pub fn Printed.mentions(self, name: Str) -> Int {
+  @found.count(found => found.1 == name) + @unsearched.count(gap => gap.has(name))
+}
+
 pub fn read_searches(output: Str) -> List<Printed> {
   var searches = List<Printed>()
   for line in output.lines() {

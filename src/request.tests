@@ -1,4 +1,4 @@
-// One search in a random script, as churn.tests draws it and as it's judged.
+// One search in a random script, as churn.tests draws it and judge.tests judges it.
 
 type TimeLimit = Int where 1 <= it <= 1000
 type Count = Int where 1 <= it <= 12
