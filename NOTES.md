@@ -24,7 +24,7 @@
 ## Other rules
 
 ### Searches
-- Reports from every try count, however late they are.
+- A report counts however many tries late it is.
 - Any report puts off giving up, even one from beyond a full page.
 - A report that arrives on the deadline's tick counts. So does what the origin itself can vouch for,
   if a try is due then.
@@ -52,8 +52,7 @@
   The entry's pings to itself can be lost or late too.
 
 ### The network
-- There is one entry address, as a DNS record would give. It leads to the peer that has been running
-  longest, preferring those that aren't cut off. A peer is told when it starts to lead there.
+- The entry has one address, as a DNS record would give. A peer is told when that starts to lead to it.
 - The peers share one clock, so a lease that's handed over runs out at the same time for both.
 - A peer draws new bits each time it joins, and starts out connected even if its name was isolated.
 - The network loses, delays and reorders messages, but doesn't duplicate or alter them.

@@ -67,7 +67,8 @@ test "the README's example prints just what it shows" with scenarios {
   })
 }
 
-test "the README's example of within prints just what it shows" with scenarios {
+test "a later try finds the peer behind a crash, and a longer deadline outlasts the gap"
+    with scenarios {
   with_tool(() => {
     script = [join_eight, "settle", "crash cat", "range b f within 300 &", "range b f within 1000"]
     expect run_command("", input: script.join("\n")).stdout.lines().join("\n") == """
@@ -85,7 +86,7 @@ test "the README's example of within prints just what it shows" with scenarios {
   })
 }
 
-test "the README's example of first prints just what it shows" with scenarios {
+test "the next page starts at the last name with ! added" with scenarios {
   with_tool(() => {
     script = [join_eight, "settle", "range b * first 3", "range dan! * first 3"]
     expect run_command("", input: script.join("\n")).stdout.lines().join("\n") == """
